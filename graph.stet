@@ -1,0 +1,68 @@
+// Which nodes there are, and which of them can hear each other.
+
+// The user numbers the nodes. Any Int will do, and the numbers needn't be consecutive.
+pub type NodeId = Int
+
+// Why a call on a network was refused.
+pub type NodeError = unknown_node(NodeId) | duplicate_node(NodeId)
+
+NodeError is Shown {
+  fn text(self) -> Text {
+    match self {
+      :unknown_node(id) => "the network has no node {id}"
+      :duplicate_node(id) => "the network already has a node {id}"
+    }
+  }
+}
+
+pub type Graph { pub readonly neighbors: Map<NodeId, Set<NodeId>> = Map() }
+  // Every link goes both ways, between two nodes that are there.
+  claim every id, linked in @neighbors {
+    every other in linked {
+      other != id and @neighbors.has(other) and @neighbors[other].has(id)
+    }
+  }
+
+pub fn Graph.new() -> Graph { Graph {} }
+
+pub fn Graph.has(self, id: NodeId) -> Bool { @neighbors.has(id) }
+
+pub fn Graph.add(edit self, id: NodeId) fails NodeError {
+  if @has(id) { fail :duplicate_node(id) }
+  @neighbors[id] = Set()
+}
+
+// Removes a node with all its links, and returns the nodes that were its neighbors.
+pub fn Graph.remove(edit self, id: NodeId) -> Set<NodeId> fails NodeError {
+  @expect_node(id)
+  linked = copy @neighbors[id]
+  for other in linked {
+    invariant @has(id)
+    invariant every left in @neighbors[id] { _rest.has(left) }
+
+    @unlink(id, other)
+  }
+
+  @neighbors.swap_remove(id)
+  linked
+}
+
+// A node is never its own neighbor, so linking one to itself does nothing.
+pub fn Graph.link(edit self, a: NodeId, b: NodeId) fails NodeError {
+  @expect_node(a)
+  @expect_node(b)
+  if a == b { return }
+  @neighbors[a].add(b)
+  @neighbors[b].add(a)
+}
+
+pub fn Graph.unlink(edit self, a: NodeId, b: NodeId) fails NodeError {
+  @expect_node(a)
+  @expect_node(b)
+  @neighbors[a].swap_remove(b)
+  @neighbors[b].swap_remove(a)
+}
+
+pub fn Graph.expect_node(self, id: NodeId) fails NodeError {
+  if not @has(id) { fail :unknown_node(id) }
+}
