@@ -1,8 +1,25 @@
 // Patterns that grow on any network from messages between neighbors, and heal after damage.
+//
+// Build a Recipe from pieces, make a Network from it, add nodes and links, and run rounds.
 
 pub module
 
 import ./graph
+import ./message
+import ./network
+import ./recipe
 
+pub type Recipe<Input: Owned, Value: Owned + Copy + Equal> = recipe.Recipe<Input, Value>
+pub type Region = recipe.Region
+pub type Number = recipe.Number
+pub type Hops = message.Hops
+
+// A call that takes a `Field<Kind>` accepts any kind of field.
+pub type Field<Kind> = recipe.Field<Kind>
+pub type RegionKind = recipe.RegionKind
+pub type NumberKind = recipe.NumberKind
+
+pub type Network<Input: Owned, Value: Owned + Copy + Equal> = network.Network<Input, Value>
 pub type NodeId = graph.NodeId
 pub type NodeError = graph.NodeError
+pub type NotSettled = network.NotSettled

@@ -1,0 +1,25 @@
+// What a node tells its neighbors in each round.
+
+// A count of links.
+pub type Hops = Size
+
+// What one piece of a recipe comes to at one node. Outside a region, that's `nothing`.
+pub type Reading<Value: Owned> = nothing | inside | number(Int) | value(Value)
+
+// What the same piece at a neighbor needs to know, to work out its own reading.
+pub type Note = blank | hops(Hops)
+
+pub data Cell<Value: Owned> { reading: Reading<Value> = :nothing, note: Note = :blank }
+
+// A message has a cell for each piece of the recipe, in the same order.
+pub type Message<Value: Owned> = List<Cell<Value>>
+
+pub fn Cell.is_present(self) -> Bool { @reading is not :nothing }
+
+pub fn Cell.number(self) -> Int? {
+  if @reading is :number(number) { number } else { none }
+}
+
+pub fn Cell.hops(self) -> Hops? {
+  if @note is :hops(hops) { hops } else { none }
+}
