@@ -1,0 +1,117 @@
+// Runs a recipe that has every kind of piece through random damage, and compares it with the model.
+import patterns { Network, Number, Recipe, Region }
+import random
+import ./model { Answers, Tile, World }
+
+type Small = Int where 0 <= it <= 6
+data Settings { cap: Small }
+
+data Fields { starts: Region, from_start: Number }
+
+data Trial { settings: Settings, fields: Fields, wall: Network<Tile, Int>, world: World }
+
+fn is_start(tile: Tile) -> Bool { tile.is_start }
+
+fn Trial.new(settings: Settings) -> Trial {
+  var recipe = Recipe<Tile, Int>.new()
+  starts = recipe.marked(is_start)
+  fields = Fields { starts, from_start: recipe.distance(starts, settings.cap) }
+  Trial { settings, fields, wall: Network.new(recipe), world: World {} }
+}
+
+fn Trial.expect_model(self) {
+  Settings { cap } = @settings
+  starts = @world.marked(tile => tile.is_start)
+  expect @wall.ids() == @world.ids()
+  expect @members(@fields.starts) == starts
+  expect @numbers(@fields.from_start) == @world.distances(starts, cap)
+}
+
+fn Trial.members(self, region: Region) -> List<Int> {
+  @wall.ids().filter(id => @wall.is_in(region, id))
+}
+
+fn Trial.numbers(self, field: Number) -> Answers {
+  Map.of_pairs(@wall.ids().filter_map(id => (id, try @wall.number(field, id))))
+}
+
+type Id = Int where -2 <= it < 22
+type Event = put(Id, Tile) | remove(Id) | link(Id, Id) | unlink(Id, Id) | round
+
+// An event that names a missing node is refused by the network, and ignored by the world.
+fn Trial.apply(edit self, event: Event) {
+  match event {
+    :put(id, tile) => {
+      if @world.tiles.has(id) { @wall.set_input(id, tile) } else { @wall.add(id, tile) }
+      @world.tiles[id] = tile
+    }
+    :remove(id) => {
+      @wall.remove(id) catch _ { expect not @world.tiles.has(id) }
+      @world.tiles.swap_remove(id)
+      @world.links.retain(((a, b)) => a != id and b != id)
+    }
+    :link(a, b) => if @world.tiles.has(a) and @world.tiles.has(b) {
+      @wall.link(a, b)
+      @world.links.add((a, b))
+    } else {
+      expect @wall.link(a, b) fails :unknown_node(_)
+    }
+    :unlink(a, b) => {
+      @wall.unlink(a, b) catch _ { expect not (@world.tiles.has(a) and @world.tiles.has(b)) }
+      @world.links.retain(link => link != (a, b) and link != (b, a))
+    }
+    :round => @wall.step()
+  }
+}
+
+fn random_tile(edit rng: random.Rng) -> Tile {
+  Tile { is_start: rng.below(7) == 0, is_end: rng.below(7) == 0, shade: u8(rng.below(256)) }
+}
+
+// Links mostly join nodes whose ids are close, which makes long paths with some loops.
+fn random_event(edit rng: random.Rng) -> Event {
+  id = rng.below(20) - 2
+  near = id + 1 + rng.below(3)
+  match rng.below(12) {
+    0..=1 => :put(id, random_tile(edit rng))
+    2 => :remove(id)
+    3..=5 => :link(id, near)
+    6 => :link(id, rng.below(24) - 2)
+    7..=8 => :unlink(near, id)
+    else => :round
+  }
+}
+
+// A network that is partway through settling.
+fn busy_trial(settings: Settings, edit rng: random.Rng) -> Trial {
+  var trial = Trial.new(settings)
+  for id in -2..22 { trial.apply(:put(id, random_tile(edit rng))) }
+  for id in -2..21 { trial.apply(:link(id, id + 1)) }
+  for _ in 0..30 { trial.apply(random_event(edit rng)) }
+  trial
+}
+
+test "any history settles to the model's pattern" (settings: Settings, events: List<Event>) {
+  var trial = Trial.new(settings)
+  for event in events { trial.apply(event) }
+  _ = trial.wall.settle(1000)
+  trial.expect_model()
+}
+
+test "a busy network heals after each burst of damage" (settings: Settings, seed: u32) {
+  var rng = random.new(seed)
+  var trial = busy_trial(settings, edit rng)
+  for _ in 0..3 {
+    for _ in 0..=rng.below(8) { trial.apply(random_event(edit rng)) }
+    _ = trial.wall.settle(1000)
+    trial.expect_model()
+  }
+}
+
+test "distances are exact one round after their cap" (settings: Settings, seed: u32) {
+  var rng = random.new(seed)
+  var trial = busy_trial(settings, edit rng)
+  for _ in 0..=settings.cap { trial.wall.step() }
+  starts = trial.world.marked(tile => tile.is_start)
+  expect trial.numbers(trial.fields.from_start) == trial.world.distances(starts, settings.cap)
+}

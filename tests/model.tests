@@ -1,0 +1,31 @@
+// What each piece should settle to, worked out slowly from a view of the whole network. It calls
+// nothing of the package's.
+
+pub data Tile { is_start: Bool, is_end: Bool, shade: u8 }
+
+pub data World { tiles: Map<Int, Tile> = Map(), links: Set<(Int, Int)> = Set() }
+
+// A piece's answer at each node that has one.
+pub type Answers = Map<Int, Int>
+
+pub fn World.ids(self) -> List<Int> { @tiles.keys().sorted() }
+
+pub fn World.marked(self, is_marked: fn(Tile) -> Bool) -> List<Int> {
+  @ids().filter(id => is_marked(@tiles[id]))
+}
+
+pub fn World.neighbors(self, id: Int) -> List<Int> {
+  @ids().filter(other => other != id and (@links.has((id, other)) or @links.has((other, id))))
+}
+
+// A breadth-first search from all the sources at once.
+pub fn World.distances(self, sources: [Int], cap: Int) -> Answers {
+  var found = Map.of(sources, source => (source, 0)), edge = copy sources, hops = 0
+  while hops < cap and not edge.is_empty() {
+    hops += 1
+    edge = Set.of(edge.flat_map(id => @neighbors(id))).keys().filter(id => not found.has(id))
+    for id in edge { found[id] = hops }
+  }
+
+  found
+}
