@@ -20,6 +20,10 @@ pub fn Cell.number(self) -> Int? {
   if @reading is :number(number) { number } else { none }
 }
 
+pub fn Cell.value<Value: Owned + Copy>(self) -> Value? {
+  if @reading is :value(value) { value } else { none }
+}
+
 pub fn Cell.hops(self) -> Hops? {
   if @note is :hops(hops) { hops } else { none }
 }

@@ -3,12 +3,14 @@
 import ./graph { Graph, NodeError, NodeId }
 import ./message { Cell, Message }
 import ./node
-import ./recipe { Field, Number, Recipe, Region }
+import ./recipe { Field, Number, Paint, Recipe, Region }
 
 type Node<Input: Owned, Value: Owned> { input: Input, message: Message<Value> }
 
 pub type Network<Input: Owned, Value: Owned + Copy + Equal> {
   recipe: Recipe<Input, Value>,
+  look: Paint,
+  blank: Value,
   graph: Graph,
   nodes: Map<NodeId, Node<Input, Value>>,
 
@@ -26,12 +28,18 @@ NotSettled is Shown {
   }
 }
 
-// Makes a network with no nodes.
-pub fn Network.new(take recipe: Recipe<Input, Value>) -> Network<Input, Value> {
-  Network { recipe, graph: Graph.new(), nodes: Map(), awake: Set() }
+// Makes a network with no nodes. Each node will show its value of `look`, or `blank` if it has
+// none.
+pub fn Network.new(
+  take recipe: Recipe<Input, Value>,
+  look: Paint,
+  take blank: Value,
+) -> Network<Input, Value> {
+  recipe.expect_field(look)
+  Network { recipe, look, blank, graph: Graph.new(), nodes: Map(), awake: Set() }
 }
 
-// Adds a node with no links. Until its first round, it's in no region and has no numbers.
+// Adds a node with no links. Until its first round, it's blank and in no region.
 pub fn Network.add(edit self, id: NodeId, take input: Input) fails NodeError {
   @graph.add(id)
   @nodes[id] = Node { input, message: List.filled(@recipe.pieces.size, Cell<Value> {}) }
@@ -96,6 +104,11 @@ pub fn Network.ids(self) -> List<NodeId> { @nodes.keys().sorted() }
 pub fn Network.neighbors(self, id: NodeId) -> List<NodeId> fails NodeError {
   @graph.expect_node(id)
   @graph.neighbors[id].keys().sorted()
+}
+
+// What a node shows, as of the last round.
+pub fn Network.value(self, id: NodeId) -> Value fails NodeError {
+  @cell(@look, id).value() else @blank
 }
 
 // Whether a node took itself to be in a region, as of the last round.

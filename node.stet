@@ -9,7 +9,12 @@ pub type Slot = Size
 // A piece refers only to the pieces before it.
 pub type Piece<Input: Owned, Value: Owned> =
   | marked(fn(Input) -> Bool)
+  | measured(fn(Input) -> Int)
+  | painted(fn(Input) -> Value)
   | constant(Cell<Value>)
+  | calculate(Slot, Slot, fn(Int, Int) -> Int)
+  | shade(Slot, fn(Int) -> Value)
+  | tint(Slot, Slot, fn(Value, Int) -> Value)
   | distance(Spread)
 
 // Something that travels out from a region, for at most `cap` hops.
@@ -23,40 +28,49 @@ pub fn update<Input: Owned, Value: Owned + Copy>(
 ) -> Message<Value> {
   var own = Message<Value>()
   own.reserve(pieces.size)
-  for slot, piece in pieces {
-    cell: Cell<Value> = match piece {
-      :marked(is_marked) => region_cell(is_marked(input))
-      :constant(fixed) => fixed
-      :distance(Spread { sources, cap }) => {
-        distance_cell(own[sources].is_present(), heard, slot, cap)
-      }
-    }
-
-    own.push(cell)
-  }
-
+  for piece in pieces { own.push(next_cell(piece, input, own, heard) else Cell {}) }
   own
+}
+
+// `own` has this round's cells for the pieces before this one. Returns none if the node has nothing
+// to say about the piece.
+fn next_cell<Input: Owned, Value: Owned + Copy>(
+  piece: Piece<Input, Value>,
+  input: Input,
+  own: [Cell<Value>],
+  heard: [[Cell<Value>]],
+) -> Cell<Value>? {
+  slot = own.size
+  match piece {
+    :marked(is_marked) => region_cell(is_marked(input))
+    :measured(measure) => number_cell(measure(input))
+    :painted(paint) => value_cell(paint(input))
+    :constant(fixed) => fixed
+    :calculate(a, b, combine) => number_cell(combine(try own[a].number(), try own[b].number()))
+    :shade(amount, paint) => value_cell(paint(try own[amount].number()))
+    :tint(base, amount, mix) => value_cell(mix(try own[base].value(), try own[amount].number()))
+    :distance(Spread { sources, cap }) => {
+      hops = if own[sources].is_present() { 0 } else { try hops_via_neighbors(heard, slot, cap) }
+      Cell { reading: :number(hops), note: :hops(hops) }
+    }
+  }
 }
 
 fn region_cell<Value: Owned>(is_inside: Bool) -> Cell<Value> {
   Cell { reading: if is_inside { :inside } else { :nothing } }
 }
 
+fn number_cell<Value: Owned>(number: Int) -> Cell<Value> { Cell { reading: :number(number) } }
+
+fn value_cell<Value: Owned>(take value: Value) -> Cell<Value> { Cell { reading: :value(value) } }
+
 // A node is one hop further than its nearest neighbor. When a source is lost, the nodes that it
 // leaves behind count each other upward until they pass the cap, and then fall silent.
-fn distance_cell<Value: Owned>(
-  is_source: Bool,
-  heard: [[Cell<Value>]],
-  slot: Slot,
-  cap: Hops,
-) -> Cell<Value> {
-  if is_source { return Cell { reading: :number(0), note: :hops(0) } }
-
+fn hops_via_neighbors<Value: Owned>(heard: [[Cell<Value>]], slot: Slot, cap: Hops) -> Hops? {
   var least = cap
   for theirs in heard {
     if theirs[slot].hops() is some(hops) and hops < least { least = hops }
   }
 
-  if least == cap { return Cell {} }
-  Cell { reading: :number(least + 1), note: :hops(least + 1) }
+  if least < cap { least + 1 } else { none }
 }

@@ -12,12 +12,15 @@ import ./recipe
 pub type Recipe<Input: Owned, Value: Owned + Copy + Equal> = recipe.Recipe<Input, Value>
 pub type Region = recipe.Region
 pub type Number = recipe.Number
+pub type Paint = recipe.Paint
+pub type Count = recipe.Count
 pub type Hops = message.Hops
 
 // A call that takes a `Field<Kind>` accepts any kind of field.
 pub type Field<Kind> = recipe.Field<Kind>
 pub type RegionKind = recipe.RegionKind
 pub type NumberKind = recipe.NumberKind
+pub type PaintKind = recipe.PaintKind
 
 pub type Network<Input: Owned, Value: Owned + Copy + Equal> = network.Network<Input, Value>
 pub type NodeId = graph.NodeId

@@ -9,12 +9,19 @@ pub type Field<Kind> { internal readonly slot: Slot }
 
 pub type RegionKind {}
 pub type NumberKind {}
+pub type PaintKind {}
 
 // Each node is inside it or outside it.
 pub type Region = Field<RegionKind>
 
 // Each node has an Int, or has none.
 pub type Number = Field<NumberKind>
+
+// Each node has a value of the user's type, or has none.
+pub type Paint = Field<PaintKind>
+
+// A count of at least 1.
+pub type Count = Size where it >= 1
 
 // `Input` is what a node knows about itself, and `Value` is what it shows.
 pub type Recipe<Input: Owned, Value: Owned + Copy + Equal> {
@@ -28,6 +35,21 @@ pub fn Recipe.marked(edit self, take is_marked: fn(Input) -> Bool) -> Region {
   Region { slot: @add(:marked(is_marked)) }
 }
 
+// A number that each node takes from its input.
+pub fn Recipe.measured(edit self, take measure: fn(Input) -> Int) -> Number {
+  Number { slot: @add(:measured(measure)) }
+}
+
+// A value that each node takes from its input.
+pub fn Recipe.painted(edit self, take paint: fn(Input) -> Value) -> Paint {
+  Paint { slot: @add(:painted(paint)) }
+}
+
+// The same value at every node.
+pub fn Recipe.solid(edit self, take value: Value) -> Paint {
+  Paint { slot: @add(:constant(Cell { reading: :value(value) })) }
+}
+
 // All the nodes.
 pub fn Recipe.everywhere(edit self) -> Region {
   Region { slot: @add(:constant(Cell { reading: :inside })) }
@@ -39,12 +61,58 @@ pub fn Recipe.distance(edit self, sources: Region, cap: Hops) -> Number {
   Number { slot: @add(:distance(Spread { sources: @slot_of(sources), cap })) }
 }
 
+// Combines two numbers, at the nodes that have both.
+pub fn Recipe.calculate(
+  edit self,
+  a: Number,
+  b: Number,
+  take combine: fn(Int, Int) -> Int,
+) -> Number {
+  Number { slot: @add(:calculate(@slot_of(a), @slot_of(b), combine)) }
+}
+
+// Turns a number into a value, at the nodes that have one.
+pub fn Recipe.shade(edit self, amount: Number, take paint: fn(Int) -> Value) -> Paint {
+  Paint { slot: @add(:shade(@slot_of(amount), paint)) }
+}
+
+// Changes a value by a number, at the nodes that have both, as when a color fades with distance.
+pub fn Recipe.tint(
+  edit self,
+  base: Paint,
+  amount: Number,
+  take mix: fn(Value, Int) -> Value,
+) -> Paint {
+  Paint { slot: @add(:tint(@slot_of(base), @slot_of(amount), mix)) }
+}
+
+// Gives the numbers from 0 the first value, the next `width` numbers the second, and so on,
+// starting over when the values run out. On a distance, that makes rings around the sources.
+pub fn Recipe.stripes(
+  edit self,
+  position: Number,
+  width: Count,
+  take values: List<Value>,
+) -> Paint {
+  require not values.is_empty()
+
+  @shade(position, stripe_at(_, width, values))
+}
+
+fn stripe_at<Value: Copy>(position: Int, width: Count, values: [Value]) -> Value {
+  values[position.floor_div(width).floor_mod(values.size)]
+}
+
 fn Recipe.add(edit self, take piece: Piece<Input, Value>) -> Slot {
   @pieces.push(piece)
   @pieces.size - 1
 }
 
 internal fn Recipe.slot_of<Input, Value, Kind>(self, field: Field<Kind>) -> Slot {
-  if field.slot >= @pieces.size { panic("this field isn't part of the recipe") }
+  @expect_field(field)
   field.slot
+}
+
+internal fn Recipe.expect_field<Input, Value, Kind>(self, field: Field<Kind>) {
+  if field.slot >= @pieces.size { panic("this field isn't part of the recipe") }
 }

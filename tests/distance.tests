@@ -1,13 +1,12 @@
 import patterns { Hops, NotSettled, Number }
-import ./shapes { Letters, Lights, add_line, is_letter, numbers }
+import ./shapes { Letters, Lights, is_letter, line, numbers }
 
 // A line of nodes that measure their distance from an S.
 fn measuring(letters: Str, cap: Hops) -> (Lights, Number) {
   var recipe = Letters.new()
   distance = recipe.distance(recipe.marked(is_letter(_, 'S')), cap)
-  var lights = Lights.new(recipe)
-  add_line(edit lights, letters)
-  (lights, distance)
+  look = recipe.solid('o')
+  (line(recipe, look, letters), distance)
 }
 
 test "a distance spreads by one hop in each round, as far as its cap" {

@@ -16,7 +16,8 @@ fn Trial.new(settings: Settings) -> Trial {
   var recipe = Recipe<Tile, Int>.new()
   starts = recipe.marked(is_start)
   fields = Fields { starts, from_start: recipe.distance(starts, settings.cap) }
-  Trial { settings, fields, wall: Network.new(recipe), world: World {} }
+  look = recipe.stripes(fields.from_start, 2, [10, 20])
+  Trial { settings, fields, wall: Network.new(recipe, look, -1), world: World {} }
 }
 
 fn Trial.expect_model(self) {
@@ -24,7 +25,14 @@ fn Trial.expect_model(self) {
   starts = @world.marked(tile => tile.is_start)
   expect @wall.ids() == @world.ids()
   expect @members(@fields.starts) == starts
-  expect @numbers(@fields.from_start) == @world.distances(starts, cap)
+  from_start = @world.distances(starts, cap)
+  expect @numbers(@fields.from_start) == from_start
+  for id in @world.ids() {
+    expect @wall.value(id) == match from_start.get(id) {
+      none => -1
+      some(hops) => if hops % 4 < 2 { 10 } else { 20 }
+    }
+  }
 }
 
 fn Trial.members(self, region: Region) -> List<Int> {

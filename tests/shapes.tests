@@ -1,18 +1,30 @@
 // Small networks for the examples in the other tests. Each node's input is a letter.
-import patterns { Network, Number, Recipe, Region }
+import patterns { Network, Number, Paint, Recipe, Region }
 
 pub type Letters = Recipe<Char, Char>
 pub type Lights = Network<Char, Char>
 
 pub fn is_letter(input: Char, letter: Char) -> Bool { input == letter }
 
-// Adds a node for each letter, numbered from 0, and links each to the next.
-pub fn add_line(edit lights: Lights, letters: Str) {
+// Has a node for each letter, numbered from 0, and each linked to the next. A blank node shows a
+// dot.
+pub fn line(take recipe: Letters, look: Paint, letters: Str) -> Lights {
+  var lights = Lights.new(recipe, look, '.')
   for id, letter in letters.char_list() {
     lights.add(id, letter)
     if id > 0 { lights.link(id - 1, id) }
   }
+
+  lights
 }
+
+pub fn settled_line(take recipe: Letters, look: Paint, letters: Str) -> Lights {
+  var lights = line(recipe, look, letters)
+  _ = lights.settle(1000)
+  lights
+}
+
+pub fn picture(lights: Lights) -> Text { lights.ids().map(id => "{lights.value(id)}").join("") }
 
 // Shows each node's number, with a dash where it has none.
 pub fn numbers(lights: Lights, field: Number) -> Text {

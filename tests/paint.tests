@@ -1,0 +1,67 @@
+import patterns { Network, Recipe }
+import ./shapes { Letters, is_letter, line, numbers, picture, settled_line }
+
+fn offset_from_m(letter: Char) -> Int { Int(letter) - Int('m') }
+fn same_letter(letter: Char) -> Char { letter }
+fn later_letter(letter: Char, steps: Int) -> Char { Char(u8(Int(letter) + steps)) }
+fn minus(a: Int, b: Int) -> Int { a - b }
+
+test "stripes repeat along a distance, and are blank beyond it" {
+  var recipe = Letters.new()
+  depth = recipe.distance(recipe.marked(is_letter(_, 'S')), 7)
+  look = recipe.stripes(depth, 2, ['r', 'g', 'b'])
+  var lights = settled_line(recipe, look, "S.........")
+  expect picture(lights) == "rrggbbrr.."
+
+  lights.remove(3)
+  lights.link(2, 4)
+  _ = lights.settle(99)
+  expect picture(lights) == "rrggbbrr."
+}
+
+test "stripes keep their width through negative numbers" {
+  var recipe = Letters.new()
+  look = recipe.stripes(recipe.measured(offset_from_m), 2, ['r', 'g', 'b'])
+  expect picture(settled_line(recipe, look, "ijklmnop")) == "ggbbrrgg"
+}
+
+test "a node is blank until its first round" {
+  var recipe = Letters.new()
+  look = recipe.painted(same_letter)
+  var lights = line(recipe, look, "abc")
+  expect picture(lights) == "..."
+  lights.step()
+  expect picture(lights) == "abc"
+  expect lights.value(3) fails :unknown_node(3)
+}
+
+test "a tint needs both a value and a number" {
+  var recipe = Letters.new()
+  depth = recipe.distance(recipe.marked(is_letter(_, 'S')), 2)
+  look = recipe.tint(recipe.solid('a'), depth, later_letter)
+  expect picture(settled_line(recipe, look, "...S.")) == ".cbab"
+}
+
+test "a calculation needs both numbers" {
+  var recipe = Letters.new()
+  from_a = recipe.distance(recipe.marked(is_letter(_, 'A')), 4)
+  from_b = recipe.distance(recipe.marked(is_letter(_, 'B')), 3)
+  gap = recipe.calculate(from_a, from_b, minus)
+  look = recipe.solid('o')
+  expect numbers(settled_line(recipe, look, "B.A..."), gap) == "20-2-2--"
+}
+
+data Label { text: Text }
+
+fn label(hops: Int) -> Label { Label { text: "{hops} away" } }
+fn is_zero(input: Int) -> Bool { input == 0 }
+
+test "a value can be a record that owns text" {
+  var recipe = Recipe<Int, Label>.new()
+  look = recipe.shade(recipe.distance(recipe.marked(is_zero), 5), label)
+  var signs = Network.new(recipe, look, Label { text: "lost" })
+  for id in 0..3 { signs.add(id, id) }
+  signs.link(0, 1)
+  _ = signs.settle(99)
+  expect signs.ids().map(id => signs.value(id).text) == ["0 away", "1 away", "lost"]
+}
