@@ -1,5 +1,7 @@
 // What a node tells its neighbors in each round.
 
+import ./graph { NodeId }
+
 // A count of links.
 pub type Hops = Size
 
@@ -7,7 +9,12 @@ pub type Hops = Size
 pub type Reading<Value: Owned> = nothing | inside | number(Int) | value(Value)
 
 // What the same piece at a neighbor needs to know, to work out its own reading.
-pub type Note = blank | hops(Hops)
+pub type Note = blank | hops(Hops) | route(Route)
+
+// The way to a source. The nearer of two routes is the lesser, and then the one with the lower id.
+pub data Route { hops: Hops, source: NodeId }
+
+Route is Ordered
 
 pub data Cell<Value: Owned> { reading: Reading<Value> = :nothing, note: Note = :blank }
 

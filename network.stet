@@ -129,7 +129,7 @@ fn Network.cell<Input, Value, Kind>(self, field: Field<Kind>, id: NodeId) -> rea
 fn Network.next_message(self, id: NodeId) -> Message<Value> {
   var heard = List<[Cell<Value>]>()
   for other in @graph.neighbors[id] { heard.push(@nodes[other].message) }
-  node.update(@recipe.pieces, @nodes[id].input, heard)
+  node.update(@recipe.pieces, id, @nodes[id].input, heard)
 }
 
 // The next round's messages, for the nodes that have something different to say.

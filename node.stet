@@ -1,7 +1,8 @@
 // What one node does in one round. Nothing here can see the network: a node is given its own id and
 // input, and the messages that it heard.
 
-import ./message { Cell, Hops, Message }
+import ./graph { NodeId }
+import ./message { Cell, Hops, Message, Route }
 
 // A piece's position in its recipe, and so its cell's position in a message.
 pub type Slot = Size
@@ -12,10 +13,12 @@ pub type Piece<Input: Owned, Value: Owned> =
   | measured(fn(Input) -> Int)
   | painted(fn(Input) -> Value)
   | constant(Cell<Value>)
+  | own_id
   | calculate(Slot, Slot, fn(Int, Int) -> Int)
   | shade(Slot, fn(Int) -> Value)
   | tint(Slot, Slot, fn(Value, Int) -> Value)
   | distance(Spread)
+  | copy_nearest(Slot, Spread)
 
 // Something that travels out from a region, for at most `cap` hops.
 pub data Spread { sources: Slot, cap: Hops }
@@ -23,12 +26,16 @@ pub data Spread { sources: Slot, cap: Hops }
 // Works out a node's next message.
 pub fn update<Input: Owned, Value: Owned + Copy>(
   pieces: [Piece<Input, Value>],
+  id: NodeId,
   input: Input,
   heard: [[Cell<Value>]],
 ) -> Message<Value> {
   var own = Message<Value>()
   own.reserve(pieces.size)
-  for piece in pieces { own.push(next_cell(piece, input, own, heard) else Cell {}) }
+  for piece in pieces {
+    own.push(next_cell(piece, id, input, own, heard) else Cell {})
+  }
+
   own
 }
 
@@ -36,6 +43,7 @@ pub fn update<Input: Owned, Value: Owned + Copy>(
 // to say about the piece.
 fn next_cell<Input: Owned, Value: Owned + Copy>(
   piece: Piece<Input, Value>,
+  id: NodeId,
   input: Input,
   own: [Cell<Value>],
   heard: [[Cell<Value>]],
@@ -46,12 +54,18 @@ fn next_cell<Input: Owned, Value: Owned + Copy>(
     :measured(measure) => number_cell(measure(input))
     :painted(paint) => value_cell(paint(input))
     :constant(fixed) => fixed
+    :own_id => number_cell(id)
     :calculate(a, b, combine) => number_cell(combine(try own[a].number(), try own[b].number()))
     :shade(amount, paint) => value_cell(paint(try own[amount].number()))
     :tint(base, amount, mix) => value_cell(mix(try own[base].value(), try own[amount].number()))
     :distance(Spread { sources, cap }) => {
       hops = if own[sources].is_present() { 0 } else { try hops_via_neighbors(heard, slot, cap) }
       Cell { reading: :number(hops), note: :hops(hops) }
+    }
+    :copy_nearest(original, Spread { sources, cap }) => if own[sources].is_present() {
+      Cell { reading: own[original].reading, note: :route(Route { hops: 0, source: id }) }
+    } else {
+      copy_via_neighbors(heard, slot, cap)
     }
   }
 }
@@ -73,4 +87,23 @@ fn hops_via_neighbors<Value: Owned>(heard: [[Cell<Value>]], slot: Slot, cap: Hop
   }
 
   if least < cap { least + 1 } else { none }
+}
+
+// Passes on the reading of the neighbor that has the best route. A route carries its source's id so
+// that a tie is broken in the same way, whatever order the links were made in.
+fn copy_via_neighbors<Value: Owned + Copy>(
+  heard: [[Cell<Value>]],
+  slot: Slot,
+  cap: Hops,
+) -> Cell<Value>? {
+  var best: Route? = none, teller = 0
+  for at, theirs in heard {
+    :route(route) = theirs[slot].note else continue
+    if best is some(known) and known <= route { continue }
+    (best, teller) = (route, at)
+  }
+
+  Route { hops, source } = try best
+  if hops >= cap { return none }
+  Cell { reading: heard[teller][slot].reading, note: :route(Route { hops: hops + 1, source }) }
 }

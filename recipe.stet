@@ -50,6 +50,9 @@ pub fn Recipe.solid(edit self, take value: Value) -> Paint {
   Paint { slot: @add(:constant(Cell { reading: :value(value) })) }
 }
 
+// Each node's id. Copy it from the nearest source to tell the sources' territories apart.
+pub fn Recipe.own_id(edit self) -> Number { Number { slot: @add(:own_id) } }
+
 // All the nodes.
 pub fn Recipe.everywhere(edit self) -> Region {
   Region { slot: @add(:constant(Cell { reading: :inside })) }
@@ -59,6 +62,18 @@ pub fn Recipe.everywhere(edit self) -> Region {
 // up to `cap` rounds to be forgotten, so choose a cap that's no larger than the pattern needs.
 pub fn Recipe.distance(edit self, sources: Region, cap: Hops) -> Number {
   Number { slot: @add(:distance(Spread { sources: @slot_of(sources), cap })) }
+}
+
+// Broadcasts a field from the sources: each node gets what the field is at its nearest source, or
+// nothing if that's more than `cap` hops away. Of equally near sources, the lowest id wins.
+pub fn Recipe.copy_nearest<Input, Value, Kind>(
+  edit self,
+  field: Field<Kind>,
+  sources: Region,
+  cap: Hops,
+) -> Field<Kind> {
+  spread = Spread { sources: @slot_of(sources), cap }
+  Field { slot: @add(:copy_nearest(@slot_of(field), spread)) }
 }
 
 // Combines two numbers, at the nodes that have both.

@@ -6,16 +6,26 @@ import ./model { Answers, Tile, World }
 type Small = Int where 0 <= it <= 6
 data Settings { cap: Small }
 
-data Fields { starts: Region, from_start: Number }
+data Fields { starts: Region, from_start: Number, end_shade: Number, end_depth: Number }
 
 data Trial { settings: Settings, fields: Fields, wall: Network<Tile, Int>, world: World }
 
 fn is_start(tile: Tile) -> Bool { tile.is_start }
+fn is_end(tile: Tile) -> Bool { tile.is_end }
+fn shade(tile: Tile) -> Int { tile.shade }
 
 fn Trial.new(settings: Settings) -> Trial {
   var recipe = Recipe<Tile, Int>.new()
   starts = recipe.marked(is_start)
-  fields = Fields { starts, from_start: recipe.distance(starts, settings.cap) }
+  ends = recipe.marked(is_end)
+  from_start = recipe.distance(starts, settings.cap)
+  fields = Fields {
+    starts,
+    from_start,
+    end_shade: recipe.copy_nearest(recipe.measured(shade), ends, settings.cap),
+    end_depth: recipe.copy_nearest(from_start, ends, settings.cap),
+  }
+
   look = recipe.stripes(fields.from_start, 2, [10, 20])
   Trial { settings, fields, wall: Network.new(recipe, look, -1), world: World {} }
 }
@@ -33,6 +43,11 @@ fn Trial.expect_model(self) {
       some(hops) => if hops % 4 < 2 { 10 } else { 20 }
     }
   }
+
+  ends = @world.marked(tile => tile.is_end)
+  shades = Map.of(@world.ids(), id => (id, Int(@world.tiles[id].shade)))
+  expect @numbers(@fields.end_shade) == @world.copied(shades, ends, cap)
+  expect @numbers(@fields.end_depth) == @world.copied(from_start, ends, cap)
 }
 
 fn Trial.members(self, region: Region) -> List<Int> {

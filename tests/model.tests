@@ -29,3 +29,17 @@ pub fn World.distances(self, sources: [Int], cap: Int) -> Answers {
 
   found
 }
+
+// Each node gets the answer of its nearest source. The sources are in order, so the lowest id wins.
+pub fn World.copied(self, answers: Answers, sources: [Int], cap: Int) -> Answers {
+  var nearest = Answers(), least = Answers()
+  for source in sources {
+    for id, hops in @distances([source], cap) {
+      if least.get(id) is some(known) and known <= hops { continue }
+      least[id] = hops
+      nearest[id] = source
+    }
+  }
+
+  Map.of_pairs(nearest.filter_map((id, source) => (id, try answers.get(source))))
+}
