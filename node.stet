@@ -17,6 +17,9 @@ pub type Piece<Input: Owned, Value: Owned> =
   | calculate(Slot, Slot, fn(Int, Int) -> Int)
   | shade(Slot, fn(Int) -> Value)
   | tint(Slot, Slot, fn(Value, Int) -> Value)
+  | select(Slot, fn(Int) -> Bool)
+  | choose(Slot, Slot, Slot)
+  | border(Slot)
   | distance(Spread)
   | copy_nearest(Slot, Spread)
 
@@ -24,7 +27,7 @@ pub type Piece<Input: Owned, Value: Owned> =
 pub data Spread { sources: Slot, cap: Hops }
 
 // Works out a node's next message.
-pub fn update<Input: Owned, Value: Owned + Copy>(
+pub fn update<Input: Owned, Value: Owned + Copy + Equal>(
   pieces: [Piece<Input, Value>],
   id: NodeId,
   input: Input,
@@ -41,7 +44,7 @@ pub fn update<Input: Owned, Value: Owned + Copy>(
 
 // `own` has this round's cells for the pieces before this one. Returns none if the node has nothing
 // to say about the piece.
-fn next_cell<Input: Owned, Value: Owned + Copy>(
+fn next_cell<Input: Owned, Value: Owned + Copy + Equal>(
   piece: Piece<Input, Value>,
   id: NodeId,
   input: Input,
@@ -58,6 +61,14 @@ fn next_cell<Input: Owned, Value: Owned + Copy>(
     :calculate(a, b, combine) => number_cell(combine(try own[a].number(), try own[b].number()))
     :shade(amount, paint) => value_cell(paint(try own[amount].number()))
     :tint(base, amount, mix) => value_cell(mix(try own[base].value(), try own[amount].number()))
+    :select(amount, is_wanted) => region_cell(is_wanted(try own[amount].number()))
+    :choose(region, inside, outside) => {
+      Cell { reading: own[if own[region].is_present() { inside } else { outside }].reading }
+    }
+    :border(field) => {
+      differs = heard.any(theirs => theirs[field].reading != own[field].reading)
+      region_cell(own[field].is_present() and differs)
+    }
     :distance(Spread { sources, cap }) => {
       hops = if own[sources].is_present() { 0 } else { try hops_via_neighbors(heard, slot, cap) }
       Cell { reading: :number(hops), note: :hops(hops) }

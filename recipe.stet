@@ -76,6 +76,60 @@ pub fn Recipe.copy_nearest<Input, Value, Kind>(
   Field { slot: @add(:copy_nearest(@slot_of(field), spread)) }
 }
 
+// The nodes that are at most `radius` hops from a source.
+pub fn Recipe.near(edit self, sources: Region, radius: Hops) -> Region {
+  @present(@distance(sources, radius))
+}
+
+// The nodes that have a number, and whose number passes a test.
+pub fn Recipe.select(edit self, amount: Number, take is_wanted: fn(Int) -> Bool) -> Region {
+  Region { slot: @add(:select(@slot_of(amount), is_wanted)) }
+}
+
+// The nodes that have a number or a value for a field.
+pub fn Recipe.present<Input, Value, Kind>(edit self, field: Field<Kind>) -> Region {
+  Region { slot: @add(:choose(@slot_of(field), @everywhere().slot, @nowhere().slot)) }
+}
+
+// The nodes that have a field, and a neighbor at which it's different or missing. For a region,
+// that's its inner edge.
+pub fn Recipe.border<Input, Value, Kind>(edit self, field: Field<Kind>) -> Region {
+  Region { slot: @add(:border(@slot_of(field))) }
+}
+
+// One field inside a region, and another outside it.
+pub fn Recipe.choose<Input, Value, Kind>(
+  edit self,
+  region: Region,
+  inside: Field<Kind>,
+  outside: Field<Kind>,
+) -> Field<Kind> {
+  Field { slot: @add(:choose(@slot_of(region), @slot_of(inside), @slot_of(outside))) }
+}
+
+// A field inside a region, and nothing outside it. For two regions, that's their overlap.
+pub fn Recipe.only_in<Input, Value, Kind>(
+  edit self,
+  field: Field<Kind>,
+  region: Region,
+) -> Field<Kind> {
+  @choose(region, field, Field<Kind> { slot: @nowhere().slot })
+}
+
+// `top` at the nodes that have it, and `bottom` at the rest. For two regions, that's their union.
+pub fn Recipe.overlay<Input, Value, Kind>(
+  edit self,
+  top: Field<Kind>,
+  bottom: Field<Kind>,
+) -> Field<Kind> {
+  @choose(Region { slot: top.slot }, top, bottom)
+}
+
+// The nodes that aren't in a region.
+pub fn Recipe.outside(edit self, region: Region) -> Region {
+  @choose(region, @nowhere(), @everywhere())
+}
+
 // Combines two numbers, at the nodes that have both.
 pub fn Recipe.calculate(
   edit self,
@@ -117,6 +171,8 @@ pub fn Recipe.stripes(
 fn stripe_at<Value: Copy>(position: Int, width: Count, values: [Value]) -> Value {
   values[position.floor_div(width).floor_mod(values.size)]
 }
+
+fn Recipe.nowhere(edit self) -> Region { Region { slot: @add(:constant(Cell {})) } }
 
 fn Recipe.add(edit self, take piece: Piece<Input, Value>) -> Slot {
   @pieces.push(piece)

@@ -6,7 +6,14 @@ import ./model { Answers, Tile, World }
 type Small = Int where 0 <= it <= 6
 data Settings { cap: Small }
 
-data Fields { starts: Region, from_start: Number, end_shade: Number, end_depth: Number }
+data Fields {
+  starts: Region,
+  from_start: Number,
+  end_shade: Number,
+  end_depth: Number,
+  seams: Region,
+  halo: Region,
+}
 
 data Trial { settings: Settings, fields: Fields, wall: Network<Tile, Int>, world: World }
 
@@ -19,11 +26,14 @@ fn Trial.new(settings: Settings) -> Trial {
   starts = recipe.marked(is_start)
   ends = recipe.marked(is_end)
   from_start = recipe.distance(starts, settings.cap)
+  end_depth = recipe.copy_nearest(from_start, ends, settings.cap)
   fields = Fields {
     starts,
     from_start,
     end_shade: recipe.copy_nearest(recipe.measured(shade), ends, settings.cap),
-    end_depth: recipe.copy_nearest(from_start, ends, settings.cap),
+    end_depth,
+    seams: recipe.border(end_depth),
+    halo: recipe.only_in(recipe.near(ends, settings.cap), recipe.outside(starts)),
   }
 
   look = recipe.stripes(fields.from_start, 2, [10, 20])
@@ -47,7 +57,13 @@ fn Trial.expect_model(self) {
   ends = @world.marked(tile => tile.is_end)
   shades = Map.of(@world.ids(), id => (id, Int(@world.tiles[id].shade)))
   expect @numbers(@fields.end_shade) == @world.copied(shades, ends, cap)
-  expect @numbers(@fields.end_depth) == @world.copied(from_start, ends, cap)
+  end_depth = @world.copied(from_start, ends, cap)
+  expect @numbers(@fields.end_depth) == end_depth
+  expect @members(@fields.seams) == @world.border(end_depth)
+
+  from_end = @world.distances(ends, cap)
+  expect @members(@fields.halo)
+    == @world.ids().filter(id => from_end.has(id) and not starts.has(id))
 }
 
 fn Trial.members(self, region: Region) -> List<Int> {

@@ -43,3 +43,9 @@ pub fn World.copied(self, answers: Answers, sources: [Int], cap: Int) -> Answers
 
   Map.of_pairs(nearest.filter_map((id, source) => (id, try answers.get(source))))
 }
+
+pub fn World.border(self, answers: Answers) -> List<Int> {
+  @ids().filter(id => {
+    answers.has(id) and @neighbors(id).any(other => answers.get(other) != answers.get(id))
+  })
+}
