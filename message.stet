@@ -9,7 +9,7 @@ pub type Hops = Size
 pub type Reading<Value: Owned> = nothing | inside | number(Int) | value(Value)
 
 // What the same piece at a neighbor needs to know, to work out its own reading.
-pub type Note = blank | hops(Hops) | route(Route)
+pub type Note = blank | hops(Hops) | route(Route) | budget(Hops)
 
 // The way to a source. The nearer of two routes is the lesser, and then the one with the lower id.
 pub data Route { hops: Hops, source: NodeId }

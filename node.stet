@@ -22,9 +22,13 @@ pub type Piece<Input: Owned, Value: Owned> =
   | border(Slot)
   | distance(Spread)
   | copy_nearest(Slot, Spread)
+  | between(Corridor)
 
 // Something that travels out from a region, for at most `cap` hops.
 pub data Spread { sources: Slot, cap: Hops }
+
+// The routes from a region down a distance to its sources, with detours of up to `slack` hops.
+pub data Corridor { starts: Slot, to_end: Slot, slack: Hops, cap: Hops }
 
 // Works out a node's next message.
 pub fn update<Input: Owned, Value: Owned + Copy + Equal>(
@@ -78,6 +82,7 @@ fn next_cell<Input: Owned, Value: Owned + Copy + Equal>(
     } else {
       copy_via_neighbors(heard, slot, cap)
     }
+    :between(corridor) => Cell { reading: :inside, note: :budget(try budget(corridor, own, heard)) }
   }
 }
 
@@ -117,4 +122,20 @@ fn copy_via_neighbors<Value: Owned + Copy>(
   Route { hops, source } = try best
   if hops >= cap { return none }
   Cell { reading: heard[teller][slot].reading, note: :route(Route { hops: hops + 1, source }) }
+}
+
+// Each start hands out a budget of hops that's enough to reach the end with `slack` to spare, and
+// each link uses one up. A node is on a route if the best budget to arrive can still reach the end.
+//
+// The usual way is to broadcast the gap between the landmarks and compare it with the sum of a
+// node's two distances. With several starts, that cuts a route where it passes nearer another.
+fn budget<Value: Owned>(corridor: Corridor, own: [Cell<Value>], heard: [[Cell<Value>]]) -> Hops? {
+  Corridor { starts, to_end, slack, cap } = corridor
+  needed = try own[to_end].hops()
+  var best = if own[starts].is_present() { min(needed + slack, cap) } else { -1 }
+  for theirs in heard {
+    if theirs[own.size].note is :budget(left) { best = max(best, left - 1) }
+  }
+
+  if best >= needed { best } else { none }
 }

@@ -2,7 +2,7 @@
 // to build on.
 
 import ./message { Cell, Hops }
-import ./node { Piece, Slot, Spread }
+import ./node { Corridor, Piece, Slot, Spread }
 
 // Something that each node works out for itself. Use it only with the recipe that it came from.
 pub type Field<Kind> { internal readonly slot: Slot }
@@ -74,6 +74,26 @@ pub fn Recipe.copy_nearest<Input, Value, Kind>(
 ) -> Field<Kind> {
   spread = Spread { sources: @slot_of(sources), cap }
   Field { slot: @add(:copy_nearest(@slot_of(field), spread)) }
+}
+
+// The nodes that lie between two landmarks: those on a route from a start to an end that's at most
+// `slack` hops longer than that start's shortest, and at most `cap` hops in all. A route may double
+// back, so 2 more of slack takes in the next nodes on every side, if the cap allows.
+pub fn Recipe.between(edit self, starts: Region, ends: Region, slack: Hops, cap: Hops) -> Region {
+  corridor = Corridor { starts: @slot_of(starts), to_end: @distance(ends, cap).slot, slack, cap }
+  Region { slot: @add(:between(corridor)) }
+}
+
+// Divides the way from one landmark to another into zones, numbered from 0 to `count - 1`, that
+// keep their proportions as the network grows or shrinks. A node needs both landmarks within `cap`
+// hops.
+pub fn Recipe.zones(edit self, starts: Region, ends: Region, count: Count, cap: Hops) -> Number {
+  @calculate(@distance(starts, cap), @distance(ends, cap), zone_at(_, _, count))
+}
+
+// A route has one more node than it has hops, and those nodes are shared out evenly.
+fn zone_at(from_start: Int, to_end: Int, count: Count) -> Int {
+  count.mul_div(from_start, from_start + to_end + 1, :floor) else panic("a distance is negative")
 }
 
 // The nodes that are at most `radius` hops from a source.

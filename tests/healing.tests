@@ -4,7 +4,7 @@ import random
 import ./model { Answers, Tile, World }
 
 type Small = Int where 0 <= it <= 6
-data Settings { cap: Small }
+data Settings { cap: Small, slack: Small }
 
 data Fields {
   starts: Region,
@@ -13,6 +13,7 @@ data Fields {
   end_depth: Number,
   seams: Region,
   halo: Region,
+  corridor: Region,
 }
 
 data Trial { settings: Settings, fields: Fields, wall: Network<Tile, Int>, world: World }
@@ -34,6 +35,7 @@ fn Trial.new(settings: Settings) -> Trial {
     end_depth,
     seams: recipe.border(end_depth),
     halo: recipe.only_in(recipe.near(ends, settings.cap), recipe.outside(starts)),
+    corridor: recipe.between(starts, ends, settings.slack, settings.cap),
   }
 
   look = recipe.stripes(fields.from_start, 2, [10, 20])
@@ -41,7 +43,7 @@ fn Trial.new(settings: Settings) -> Trial {
 }
 
 fn Trial.expect_model(self) {
-  Settings { cap } = @settings
+  Settings { cap, slack } = @settings
   starts = @world.marked(tile => tile.is_start)
   expect @wall.ids() == @world.ids()
   expect @members(@fields.starts) == starts
@@ -60,6 +62,7 @@ fn Trial.expect_model(self) {
   end_depth = @world.copied(from_start, ends, cap)
   expect @numbers(@fields.end_depth) == end_depth
   expect @members(@fields.seams) == @world.border(end_depth)
+  expect @members(@fields.corridor) == @world.between(starts, ends, slack, cap)
 
   from_end = @world.distances(ends, cap)
   expect @members(@fields.halo)

@@ -49,3 +49,17 @@ pub fn World.border(self, answers: Answers) -> List<Int> {
     answers.has(id) and @neighbors(id).any(other => answers.get(other) != answers.get(id))
   })
 }
+
+pub fn World.between(self, starts: [Int], ends: [Int], slack: Int, cap: Int) -> List<Int> {
+  to_end = @distances(ends, cap)
+  var inside = Set<Int>()
+  for start in starts {
+    shortest = to_end.get(start) else continue
+    for id, hops in @distances([start], cap) {
+      length = hops + (to_end.get(id) else continue)
+      if length <= shortest + slack and length <= cap { inside.add(id) }
+    }
+  }
+
+  inside.keys().sorted()
+}

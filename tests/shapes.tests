@@ -24,6 +24,35 @@ pub fn settled_line(take recipe: Letters, look: Paint, letters: Str) -> Lights {
   lights
 }
 
+// Has a node for each letter that isn't a space, linked to those beside, above and below it. A
+// node's id is 100 times its row, plus its column.
+pub fn grid(take recipe: Letters, look: Paint, rows: [Str]) -> Lights {
+  var lights = Lights.new(recipe, look, '.')
+  for y, row in rows {
+    for x, letter in row.char_list() {
+      if letter == ' ' { continue }
+      id = 100 * y + x
+      lights.add(id, letter)
+      for other in [id - 1, id - 100] {
+        if lights.has(other) { lights.link(id, other) }
+      }
+    }
+  }
+
+  lights
+}
+
+pub fn grid_picture(lights: Lights, width: Int, height: Size) -> List<Text> {
+  List.filled_by(height, y => {
+    var row = ""
+    for id in 100 * y..100 * y + width {
+      row.push_char(if lights.has(id) { lights.value(id) } else { ' ' })
+    }
+
+    row
+  })
+}
+
 pub fn picture(lights: Lights) -> Text { lights.ids().map(id => "{lights.value(id)}").join("") }
 
 // Shows each node's number, with a dash where it has none.
