@@ -9,12 +9,17 @@ pub type Hops = Size
 pub type Reading<Value: Owned> = nothing | inside | number(Int) | value(Value)
 
 // What the same piece at a neighbor needs to know, to work out its own reading.
-pub type Note = blank | hops(Hops) | route(Route) | budget(Hops)
+pub type Note = blank | hops(Hops) | route(Route) | budget(Hops) | rivals(List<Rival>)
 
 // The way to a source. The nearer of two routes is the lesser, and then the one with the lower id.
 pub data Route { hops: Hops, source: NodeId }
 
 Route is Ordered
+
+// A leader that a node knows of. A lower rank is better.
+pub data Rival { hops: Hops, rank: u64 }
+
+Rival is Ordered
 
 pub data Cell<Value: Owned> { reading: Reading<Value> = :nothing, note: Note = :blank }
 

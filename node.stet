@@ -1,8 +1,9 @@
 // What one node does in one round. Nothing here can see the network: a node is given its own id and
 // input, and the messages that it heard.
 
+import ./election
 import ./graph { NodeId }
-import ./message { Cell, Hops, Message, Route }
+import ./message { Cell, Hops, Message, Rival, Route }
 
 // A piece's position in its recipe, and so its cell's position in a message.
 pub type Slot = Size
@@ -23,12 +24,15 @@ pub type Piece<Input: Owned, Value: Owned> =
   | distance(Spread)
   | copy_nearest(Slot, Spread)
   | between(Corridor)
+  | leaders(Election)
 
 // Something that travels out from a region, for at most `cap` hops.
 pub data Spread { sources: Slot, cap: Hops }
 
 // The routes from a region down a distance to its sources, with detours of up to `slack` hops.
 pub data Corridor { starts: Slot, to_end: Slot, slack: Hops, cap: Hops }
+
+pub data Election { candidates: Slot, spacing: Hops, seed: Int }
 
 // Works out a node's next message.
 pub fn update<Input: Owned, Value: Owned + Copy + Equal>(
@@ -83,6 +87,10 @@ fn next_cell<Input: Owned, Value: Owned + Copy + Equal>(
       copy_via_neighbors(heard, slot, cap)
     }
     :between(corridor) => Cell { reading: :inside, note: :budget(try budget(corridor, own, heard)) }
+    :leaders(Election { candidates, spacing, seed }) => {
+      rank = election.rank_of(id, seed)
+      election.elect(own[candidates].is_present(), rank, spacing, rivals_heard(heard, slot))
+    }
   }
 }
 
@@ -138,4 +146,13 @@ fn budget<Value: Owned>(corridor: Corridor, own: [Cell<Value>], heard: [[Cell<Va
   }
 
   if best >= needed { best } else { none }
+}
+
+fn rivals_heard<Value: Owned>(heard: [[Cell<Value>]], slot: Slot) -> List<Rival> {
+  var rivals = List<Rival>()
+  for theirs in heard {
+    if theirs[slot].note is :rivals(known) { rivals.extend(known) }
+  }
+
+  rivals
 }

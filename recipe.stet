@@ -2,7 +2,7 @@
 // to build on.
 
 import ./message { Cell, Hops }
-import ./node { Corridor, Piece, Slot, Spread }
+import ./node { Corridor, Election, Piece, Slot, Spread }
 
 // Something that each node works out for itself. Use it only with the recipe that it came from.
 pub type Field<Kind> { internal readonly slot: Slot }
@@ -74,6 +74,12 @@ pub fn Recipe.copy_nearest<Input, Value, Kind>(
 ) -> Field<Kind> {
   spread = Spread { sources: @slot_of(sources), cap }
   Field { slot: @add(:copy_nearest(@slot_of(field), spread)) }
+}
+
+// Chooses leaders from the candidates, so that any two are at least `spacing` hops apart, and every
+// candidate is less than `spacing` hops from one. Another seed gives another such choice.
+pub fn Recipe.leaders(edit self, candidates: Region, spacing: Count, seed: Int = 0) -> Region {
+  Region { slot: @add(:leaders(Election { candidates: @slot_of(candidates), spacing, seed })) }
 }
 
 // The nodes that lie between two landmarks: those on a route from a start to an end that's at most

@@ -4,7 +4,8 @@ import random
 import ./model { Answers, Tile, World }
 
 type Small = Int where 0 <= it <= 6
-data Settings { cap: Small, slack: Small }
+type Spacing = Int where 1 <= it <= 7
+data Settings { cap: Small, slack: Small, spacing: Spacing, seed: Int }
 
 data Fields {
   starts: Region,
@@ -14,6 +15,8 @@ data Fields {
   seams: Region,
   halo: Region,
   corridor: Region,
+  leaders: Region,
+  own_leader: Number,
 }
 
 data Trial { settings: Settings, fields: Fields, wall: Network<Tile, Int>, world: World }
@@ -28,6 +31,7 @@ fn Trial.new(settings: Settings) -> Trial {
   ends = recipe.marked(is_end)
   from_start = recipe.distance(starts, settings.cap)
   end_depth = recipe.copy_nearest(from_start, ends, settings.cap)
+  leaders = recipe.leaders(recipe.outside(ends), settings.spacing, settings.seed)
   fields = Fields {
     starts,
     from_start,
@@ -36,6 +40,8 @@ fn Trial.new(settings: Settings) -> Trial {
     seams: recipe.border(end_depth),
     halo: recipe.only_in(recipe.near(ends, settings.cap), recipe.outside(starts)),
     corridor: recipe.between(starts, ends, settings.slack, settings.cap),
+    leaders,
+    own_leader: recipe.copy_nearest(recipe.own_id(), leaders, settings.cap),
   }
 
   look = recipe.stripes(fields.from_start, 2, [10, 20])
@@ -43,7 +49,7 @@ fn Trial.new(settings: Settings) -> Trial {
 }
 
 fn Trial.expect_model(self) {
-  Settings { cap, slack } = @settings
+  Settings { cap, slack, spacing, .. } = @settings
   starts = @world.marked(tile => tile.is_start)
   expect @wall.ids() == @world.ids()
   expect @members(@fields.starts) == starts
@@ -67,6 +73,21 @@ fn Trial.expect_model(self) {
   from_end = @world.distances(ends, cap)
   expect @members(@fields.halo)
     == @world.ids().filter(id => from_end.has(id) and not starts.has(id))
+
+  leaders = @members(@fields.leaders)
+  expect @world.are_spaced(leaders, @world.marked(tile => not tile.is_end), spacing)
+  expect leaders == @rebuilt().members(@fields.leaders)
+  ids = Map.of(@world.ids(), id => (id, id))
+  expect @numbers(@fields.own_leader) == @world.copied(ids, leaders, cap)
+}
+
+// A network of the same shape that was never damaged, and was put together in another order.
+fn Trial.rebuilt(self) -> Trial {
+  var fresh = Trial.new(@settings)
+  for id in reverse @world.ids() { fresh.apply(:put(id, @world.tiles[id])) }
+  for (a, b) in @world.links.keys().sorted() { fresh.apply(:link(b, a)) }
+  _ = fresh.wall.settle(1000)
+  fresh
 }
 
 fn Trial.members(self, region: Region) -> List<Int> {

@@ -63,3 +63,14 @@ pub fn World.between(self, starts: [Int], ends: [Int], slack: Int, cap: Int) -> 
 
   inside.keys().sorted()
 }
+
+// Many choices of leaders are right, so this judges one and doesn't make its own.
+pub fn World.are_spaced(self, leaders: [Int], candidates: [Int], spacing: Int) -> Bool {
+  is_alone = leaders.all(leader => {
+    near = @distances([leader], spacing - 1)
+    candidates.has(leader) and leaders.count(other => near.has(other)) == 1
+  })
+
+  covered = @distances(leaders, spacing - 1)
+  is_alone and candidates.all(id => covered.has(id))
+}
