@@ -63,6 +63,20 @@ pub fn Graph.unlink(edit self, a: NodeId, b: NodeId) fails NodeError {
   @neighbors[b].swap_remove(a)
 }
 
+// Some nodes, and all the others that are at most `radius` hops from one of them.
+pub fn Graph.around(self, take centers: Set<NodeId>, radius: Int) -> Set<NodeId> {
+  var found = centers, searched = 0
+  for _ in 0..radius {
+    // A Set keeps its order, so the nodes that the last pass found are at its end.
+    known = found.size
+    if searched == known { break }
+    for at in searched..known { found.add_all(@neighbors[found.key_at(at)]) }
+    searched = known
+  }
+
+  found
+}
+
 pub fn Graph.expect_node(self, id: NodeId) fails NodeError {
   if not @has(id) { fail :unknown_node(id) }
 }

@@ -3,6 +3,7 @@
 import ./graph { Graph, NodeError, NodeId }
 import ./message { Cell, Message }
 import ./node
+import ./progress { Progress }
 import ./recipe { Field, Number, Paint, Recipe, Region }
 
 type Node<Input: Owned, Value: Owned> { input: Input, message: Message<Value> }
@@ -93,6 +94,23 @@ pub fn Network.settle(edit self, max_rounds: Size) -> Size fails NotSettled {
 
   @awake.clear()
   rounds
+}
+
+// Whether another round would change nothing.
+pub fn Network.is_settled(self) -> Bool {
+  @awake.all(id => @next_message(id) == @nodes[id].message)
+}
+
+// Finds which fields are still settling, and at which nodes.
+pub fn Network.progress(self) -> Progress {
+  var changing = List.filled(@recipe.pieces.size, Set<NodeId>())
+  for id, message in @next_changes() {
+    for slot, cell in @nodes[id].message {
+      if message[slot] != cell { changing[slot].add(id) }
+    }
+  }
+
+  progress.report(@recipe.pieces, @graph, changing)
 }
 
 pub fn Network.has(self, id: NodeId) -> Bool { @graph.has(id) }

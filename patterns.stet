@@ -7,6 +7,7 @@ pub module
 import ./graph
 import ./message
 import ./network
+import ./progress
 import ./recipe
 
 pub type Recipe<Input: Owned, Value: Owned + Copy + Equal> = recipe.Recipe<Input, Value>
@@ -26,3 +27,4 @@ pub type Network<Input: Owned, Value: Owned + Copy + Equal> = network.Network<In
 pub type NodeId = graph.NodeId
 pub type NodeError = graph.NodeError
 pub type NotSettled = network.NotSettled
+pub type Progress = progress.Progress

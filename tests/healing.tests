@@ -1,5 +1,5 @@
 // Runs a recipe that has every kind of piece through random damage, and compares it with the model.
-import patterns { Network, Number, Recipe, Region }
+import patterns { Network, Number, Progress, Recipe, Region }
 import random
 import ./model { Answers, Tile, World }
 
@@ -177,4 +177,40 @@ test "distances are exact one round after their cap" (settings: Settings, seed: 
   for _ in 0..=settings.cap { trial.wall.step() }
   starts = trial.world.marked(tile => tile.is_start)
   expect trial.numbers(trial.fields.from_start) == trial.world.distances(starts, settings.cap)
+}
+
+// Compares each field with an earlier copy of the trial, at the nodes where it was reported final.
+fn Trial.expect_final(self, earlier: Trial, progress: Progress) {
+  Fields { starts, from_start, end_shade, end_depth, seams, halo, corridor, leaders, own_leader } =
+    @fields
+  for region in [starts, seams, halo, corridor, leaders] {
+    settling = progress.settling(region)
+    for id in @world.ids() {
+      expect settling.has(id) or @wall.is_in(region, id) == earlier.wall.is_in(region, id)
+    }
+  }
+
+  for field in [from_start, end_shade, end_depth, own_leader] {
+    settling = progress.settling(field)
+    for id in @world.ids() {
+      expect settling.has(id) or @wall.number(field, id) == earlier.wall.number(field, id)
+    }
+  }
+}
+
+test "what is reported final doesn't change in any later round" (settings: Settings, seed: u32) {
+  var rng = random.new(seed)
+  var trial = busy_trial(settings, edit rng)
+  for _ in 0..rng.below(30) { trial.wall.step() }
+  for _ in 0..rng.below(3) { trial.apply(random_event(edit rng)) }
+
+  earlier = copy trial
+  progress = trial.wall.progress()
+  while not trial.wall.is_settled() {
+    trial.wall.step()
+    trial.expect_final(earlier, progress)
+  }
+
+  trial.expect_model()
+  expect trial.wall.progress().is_settled(trial.fields.own_leader)
 }

@@ -1,0 +1,79 @@
+// Says which fields are still settling, and where. This is the view of someone who can see the
+// whole network, and no node is told any of it.
+
+import ./graph { Graph, NodeId }
+import ./node { Piece, Slot }
+import ./recipe { Field }
+
+// A report on one moment. What it calls settled stays as it is until the network is changed.
+pub type Progress { pieces: List<Activity> }
+
+type Activity { changing: Set<NodeId>, settling: Set<NodeId> }
+
+// For each piece, `changing` has the nodes whose cell will be different after the next round.
+internal fn report<Input: Owned, Value: Owned>(
+  pieces: [Piece<Input, Value>],
+  graph: Graph,
+  changing: [Set<NodeId>],
+) -> Progress {
+  var activities = List<Activity>()
+  for slot, piece in pieces {
+    // A node that's quiet now can still be disturbed, by a change within the piece's reach.
+    var disturbed = copy changing[slot]
+    for operand in operands(piece) { disturbed.add_all(activities[operand].settling) }
+    activities.push(Activity {
+      changing: changing[slot],
+      settling: graph.around(disturbed, reach(piece)),
+    })
+  }
+
+  Progress { pieces: activities }
+}
+
+// Whether a field, and all that it's built from, has stopped changing at every node.
+pub fn Progress.is_settled<Kind>(self, field: Field<Kind>) -> Bool {
+  @of(field).settling.is_empty()
+}
+
+// The nodes at which a field may still change, in order. It's final at all the others.
+pub fn Progress.settling<Kind>(self, field: Field<Kind>) -> List<NodeId> {
+  @of(field).settling.keys().sorted()
+}
+
+// The nodes that will have something new to say about a field in the next round, in order. They are
+// the front of a wave that's passing, so they show where the work is now.
+pub fn Progress.changing<Kind>(self, field: Field<Kind>) -> List<NodeId> {
+  @of(field).changing.keys().sorted()
+}
+
+fn Progress.of<Kind>(self, field: Field<Kind>) -> read Activity {
+  @pieces.get(field.slot) else panic("this field isn't part of the recipe")
+}
+
+// The earlier pieces that one reads.
+fn operands<Input: Owned, Value: Owned>(piece: Piece<Input, Value>) -> List<Slot> {
+  match piece {
+    :marked(_) | :measured(_) | :painted(_) | :constant(_) | :own_id => []
+    :shade(a, _) | :select(a, _) | :border(a) => [a]
+    :calculate(a, b, _) | :tint(a, b, _) => [a, b]
+    :choose(region, inside, outside) => [region, inside, outside]
+    :distance(spread) => [spread.sources]
+    :copy_nearest(original, spread) => [original, spread.sources]
+    :between(corridor) => [corridor.starts, corridor.to_end]
+    :leaders(election) => [election.candidates]
+  }
+}
+
+// How many hops a piece can carry a change.
+fn reach<Input: Owned, Value: Owned>(piece: Piece<Input, Value>) -> Int {
+  match piece {
+    :marked(_) | :measured(_) | :painted(_) | :constant(_) | :own_id => 0
+    :calculate(_, _, _) | :shade(_, _) | :tint(_, _, _) | :select(_, _) | :choose(_, _, _) => 0
+    :border(_) => 1
+    :distance(spread) | :copy_nearest(_, spread) => spread.cap
+    :between(corridor) => corridor.cap
+
+    // A leader that steps down can free another, which displaces a third, and so on without limit.
+    :leaders(_) => Int.max_value()
+  }
+}

@@ -1,0 +1,54 @@
+import ./shapes { Letters, is_letter, line, settled_line }
+
+test "a field settles before those that are built on it, and apart from the others" {
+  var recipe = Letters.new()
+  sources = recipe.marked(is_letter(_, 'S'))
+  short = recipe.distance(sources, 1)
+  long = recipe.distance(sources, 9)
+  look = recipe.stripes(long, 9, ['o'])
+  var lights = line(recipe, look, "S....")
+  expect not lights.progress().is_settled(sources)
+
+  for _ in 0..2 { lights.step() }
+  progress = lights.progress()
+  expect progress.is_settled(sources) and progress.is_settled(short)
+  expect not progress.is_settled(long) and not progress.is_settled(look)
+  expect progress.changing(long) == [2] and not lights.is_settled()
+
+  for _ in 0..3 { lights.step() }
+  expect lights.is_settled() and lights.progress().is_settled(look)
+}
+
+test "a field that looks still is settling while the numbers under it count up" {
+  var recipe = Letters.new()
+  look = recipe.stripes(recipe.distance(recipe.marked(is_letter(_, 'S')), 9), 1, ['o'])
+  var lights = settled_line(recipe, look, "S..")
+  lights.remove(0)
+  progress = lights.progress()
+  expect progress.changing(look).is_empty() and progress.settling(look) == [1, 2]
+}
+
+test "a change unsettles only the nodes that it can reach" {
+  var recipe = Letters.new()
+  sources = recipe.marked(is_letter(_, 'S'))
+  depth = recipe.distance(sources, 2)
+  leaders = recipe.leaders(sources, 2)
+  look = recipe.solid('o')
+  var lights = settled_line(recipe, look, ".........")
+  lights.unlink(1, 2)
+  expect lights.is_settled()
+
+  lights.set_input(3, 'S')
+  progress = lights.progress()
+  expect progress.settling(sources) == [3]
+  expect progress.settling(depth) == [2, 3, 4, 5]
+  expect progress.settling(leaders) == [2, 3, 4, 5, 6, 7, 8]
+  expect progress.is_settled(look)
+}
+
+test "a network with no nodes is settled" {
+  var recipe = Letters.new()
+  look = recipe.solid('o')
+  lights = line(recipe, look, "")
+  expect lights.is_settled() and lights.progress().is_settled(look)
+}
