@@ -34,13 +34,25 @@ pub fn Graph.add(edit self, id: NodeId) fails NodeError {
 
 // Removes a node with all its links, and returns the nodes that were its neighbors.
 pub fn Graph.remove(edit self, id: NodeId) -> Set<NodeId> fails NodeError {
+  claim fails == not (old self).has(id)
+  claim if fails { identical(self, old self) }
+  claim if succeeds { identical(result, (old @neighbors)[id]) }
+  claim every other: NodeId { @has(other) == ((old self).has(other) and other != id) }
+  claim every other, linked in @neighbors {
+    (old @neighbors)[other].has(id) or identical(linked, (old @neighbors)[other])
+  }
+
   @expect_node(id)
   linked = copy @neighbors[id]
-  for other in linked {
-    invariant @has(id)
+  for neighbor in linked {
+    invariant every other: NodeId { @has(other) == (old self).has(other) }
+    invariant every other, now in @neighbors {
+      other == id or linked.has(other) or identical(now, (old @neighbors)[other])
+    }
+
     invariant every left in @neighbors[id] { _rest.has(left) }
 
-    @unlink(id, other)
+    @unlink(id, neighbor)
   }
 
   @neighbors.swap_remove(id)

@@ -2,11 +2,12 @@
 
 import ./graph { Graph, NodeError, NodeId }
 import ./message { Cell, Message }
-import ./node
+import ./node { Piece, counts_from, update }
 import ./progress { Progress }
 import ./recipe { Field, Number, Paint, Recipe, Region }
 
 type Node<Input: Owned, Value: Owned> { input: Input, message: Message<Value> }
+type Change<Value: Owned> { id: NodeId, message: Message<Value> }
 
 pub type Network<Input: Owned, Value: Owned + Copy + Equal> {
   recipe: Recipe<Input, Value>,
@@ -19,6 +20,14 @@ pub type Network<Input: Owned, Value: Owned + Copy + Equal> {
   // round skips it.
   awake: Set<NodeId>,
 }
+  claim every id: NodeId { @nodes.has(id) == @graph.neighbors.has(id) }
+  claim every id in @awake { @nodes.has(id) }
+
+  // Skipping a node never leaves a distance out of date.
+  claim every id, node in @nodes {
+    @awake.has(id)
+      or follows(@recipe.pieces, node.message, heard_from(@graph.neighbors[id], @nodes))
+  }
 
 // `settle` ran all the rounds that it was allowed, and the network was still changing.
 pub data NotSettled { max_rounds: Size }
@@ -52,6 +61,13 @@ pub fn Network.remove(edit self, id: NodeId) fails NodeError {
   @awake.add_all(@graph.remove(id))
   @awake.swap_remove(id)
   _ = @nodes.swap_remove(id)
+  prove every other, linked in @graph.neighbors {
+    if not @awake.has(other) {
+      identical(heard_from(linked, @nodes), heard_from((old @graph).neighbors[other], old @nodes))
+    }
+  } by {
+    hears_the_same(linked, @nodes, old @nodes)
+  }
 }
 
 // Changes what a node knows about itself, as when a switch on it is pressed.
@@ -76,7 +92,12 @@ pub fn Network.unlink(edit self, a: NodeId, b: NodeId) fails NodeError {
 }
 
 // Runs one round, in which all the nodes hear their neighbors' last messages and then update.
-pub fn Network.step(edit self) { @send(@next_changes()) }
+pub fn Network.step(edit self) {
+  claim identical(@graph, old @graph) and identical(@recipe, old @recipe)
+  claim every id, node in @nodes { (old self).may_say(id, node.message) }
+
+  @send(@next_changes())
+}
 
 // Runs rounds until one more would change nothing, and returns how many it ran. If it fails, it has
 // still run those rounds, and another call carries on from there.
@@ -104,9 +125,9 @@ pub fn Network.is_settled(self) -> Bool {
 // Finds which fields are still settling, and at which nodes.
 pub fn Network.progress(self) -> Progress {
   var changing = List.filled(@recipe.pieces.size, Set<NodeId>())
-  for id, message in @next_changes() {
-    for slot, cell in @nodes[id].message {
-      if message[slot] != cell { changing[slot].add(id) }
+  for change in @next_changes() {
+    for slot, cell in @nodes[change.id].message {
+      if change.message[slot] != cell { changing[slot].add(change.id) }
     }
   }
 
@@ -145,26 +166,116 @@ fn Network.cell<Input, Value, Kind>(self, field: Field<Kind>, id: NodeId) -> rea
 }
 
 fn Network.next_message(self, id: NodeId) -> Message<Value> {
-  var heard = List<[Cell<Value>]>()
-  for other in @graph.neighbors[id] { heard.push(@nodes[other].message) }
-  node.update(@recipe.pieces, id, @nodes[id].input, heard)
+  claim @nodes.has(id) and follows(@recipe.pieces, result, heard_from(@graph.neighbors[id], @nodes))
+
+  heard = @graph.neighbors[id].map(other => @nodes[other].message[..])
+  prove identical(heard[..], heard_from(@graph.neighbors[id], @nodes))
+  update(@recipe.pieces, id, @nodes[id].input, heard)
 }
 
 // The next round's messages, for the nodes that have something different to say.
-fn Network.next_changes(self) -> Map<NodeId, Message<Value>> {
-  var changes = Map<NodeId, Message<Value>>()
+fn Network.next_changes(self) -> List<Change<Value>> {
+  claim @is_next(result)
+
+  var changes = List<Change<Value>>()
   for id in @awake {
+    invariant every change in changes { @may_say(change.id, change.message) }
+    invariant every other, node in @nodes {
+      _rest.has(other)
+        or @may_say(other, node.message)
+        or any change in changes { change.id == other }
+    }
+
     message = @next_message(id)
-    if message != @nodes[id].message { changes[id] = message }
+    if message != @nodes[id].message { changes.push(Change { id, message }) }
   }
 
   changes
 }
 
-fn Network.send(edit self, take changes: Map<NodeId, Message<Value>>) {
+fn Network.send(edit self, take changes: List<Change<Value>>) {
+  proved require @is_next(changes)
+  claim identical(@graph, old @graph) and identical(@recipe, old @recipe)
+  claim every id, node in @nodes { (old self).may_say(id, node.message) }
+
   @awake.clear()
-  for id, message in take changes {
-    @nodes[id].message = message
-    @awake.add_all(@graph.neighbors[id])
+  for at, change in take changes {
+    invariant identical(@graph, old @graph) and identical(@recipe, old @recipe)
+    invariant every id: NodeId { @nodes.has(id) == (old @nodes).has(id) }
+    invariant every id in @awake { @nodes.has(id) }
+    invariant every id, node in @nodes {
+      (old self).may_say(id, node.message)
+        or any later in at..(old changes).size { (old changes)[later].id == id }
+    }
+
+    invariant every id, node in @nodes {
+      identical(node.message, (old @nodes)[id].message)
+        or every other in @graph.neighbors[id] { @awake.has(other) }
+    }
+
+    invariant every id, node in @nodes {
+      identical(node.message, (old @nodes)[id].message) or (old self).may_say(id, node.message)
+    }
+
+    @awake.add_all(@graph.neighbors[change.id])
+    @nodes[change.id].message = change.message
   }
+
+  prove every id, linked in @graph.neighbors {
+    if not @awake.has(id) {
+      identical(heard_from(linked, @nodes), heard_from(linked, old @nodes))
+    }
+  } by {
+    hears_the_same(linked, @nodes, old @nodes)
+  }
+}
+
+// The rest is for the claims above, and is never compiled.
+
+// Whether some changes leave every node with a message that it may say in the next round.
+spec fn Network.is_next(self, changes: [Change<Value>]) -> Bool {
+  (every change in changes { @may_say(change.id, change.message) }) and every id, node in @nodes {
+    @may_say(id, node.message) or any change in changes { change.id == id }
+  }
+}
+
+spec fn Network.may_say(self, id: NodeId, message: [Cell<Value>]) -> Bool {
+  @graph.neighbors.get(id) is some(linked)
+    and follows(@recipe.pieces, message, heard_from(linked, @nodes))
+}
+
+// Whether all the distances in a message follow from the messages that the node heard.
+spec fn follows<Input: Owned, Value: Owned>(
+  pieces: [Piece<Input, Value>],
+  own: [Cell<Value>],
+  heard: [[Cell<Value>]],
+) -> Bool {
+  opaque
+
+  every slot, piece in pieces {
+    if piece is :distance(spread) { counts_from(own, heard, slot, spread) }
+  }
+}
+
+spec fn heard_from<Input: Owned, Value: Owned>(
+  linked: Set<NodeId>,
+  nodes: Map<NodeId, Node<Input, Value>>,
+) -> [[Cell<Value>]] {
+  linked.keys().map(other => said(nodes, other))
+}
+
+spec fn said<Input: Owned, Value: Owned>(
+  nodes: Map<NodeId, Node<Input, Value>>,
+  id: NodeId,
+) -> [Cell<Value>] {
+  if nodes.get(id) is some(node) { node.message } else { [] }
+}
+
+proof fn hears_the_same<Input: Owned, Value: Owned>(
+  linked: Set<NodeId>,
+  a: Map<NodeId, Node<Input, Value>>,
+  b: Map<NodeId, Node<Input, Value>>,
+) {
+  require every id in linked { identical(said(a, id), said(b, id)) }
+  claim identical(heard_from(linked, a), heard_from(linked, b))
 }

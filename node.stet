@@ -41,9 +41,19 @@ pub fn update<Input: Owned, Value: Owned + Copy + Equal>(
   input: Input,
   heard: [[Cell<Value>]],
 ) -> Message<Value> {
+  claim result.size == pieces.size
+  claim every slot, piece in pieces {
+    if piece is :distance(spread) { counts_from(result, heard, slot, spread) }
+  }
+
   var own = Message<Value>()
   own.reserve(pieces.size)
-  for piece in pieces {
+  for at, piece in pieces {
+    invariant own.size == at
+    invariant every slot in 0..at {
+      if pieces[slot] is :distance(spread) { counts_from(own, heard, slot, spread) }
+    }
+
     own.push(next_cell(piece, id, input, own, heard) else Cell {})
   }
 
@@ -59,6 +69,10 @@ fn next_cell<Input: Owned, Value: Owned + Copy + Equal>(
   own: [Cell<Value>],
   heard: [[Cell<Value>]],
 ) -> Cell<Value>? {
+  claim if piece is :distance(spread) {
+    spread.sources < own.size and counts_from(own + [result else Cell {}], heard, own.size, spread)
+  }
+
   slot = own.size
   match piece {
     :marked(is_marked) => region_cell(is_marked(input))
@@ -105,6 +119,16 @@ fn value_cell<Value: Owned>(take value: Value) -> Cell<Value> { Cell { reading: 
 // A node is one hop further than its nearest neighbor. When a source is lost, the nodes that it
 // leaves behind count each other upward until they pass the cap, and then fall silent.
 fn hops_via_neighbors<Value: Owned>(heard: [[Cell<Value>]], slot: Slot, cap: Hops) -> Hops? {
+  claim if result is some(hops) {
+    1 <= hops <= cap and any theirs in heard { hops_in(theirs, slot) == hops - 1 }
+  }
+
+  claim every theirs in heard {
+    if hops_in(theirs, slot) is some(hops) and hops < cap {
+      result is some(own) and own <= hops + 1
+    }
+  }
+
   var least = cap
   for theirs in heard {
     if theirs[slot].hops() is some(hops) and hops < least { least = hops }
@@ -155,4 +179,32 @@ fn rivals_heard<Value: Owned>(heard: [[Cell<Value>]], slot: Slot) -> List<Rival>
   }
 
   rivals
+}
+
+// The rule for a distance: a source is at 0, and any other node is one past its nearest neighbor,
+// unless that's over the cap.
+pub spec fn counts_from<Value: Owned>(
+  own: [Cell<Value>],
+  heard: [[Cell<Value>]],
+  slot: Int,
+  spread: Spread,
+) -> Bool {
+  spread.sources < slot < own.size
+    and own[slot].number() == hops_in(own, slot)
+    and if own[spread.sources].is_present() {
+      hops_in(own, slot) == 0
+    } else {
+      (if hops_in(own, slot) is some(hops) {
+        1 <= hops <= spread.cap and any theirs in heard { hops_in(theirs, slot) == hops - 1 }
+      })
+        and every theirs in heard {
+          if hops_in(theirs, slot) is some(hops) and hops < spread.cap {
+            hops_in(own, slot) is some(mine) and mine <= hops + 1
+          }
+        }
+    }
+}
+
+pub spec fn hops_in<Value: Owned>(message: [Cell<Value>], slot: Int) -> Int? {
+  if message.get(slot) is some(cell) and cell.note is :hops(hops) { hops } else { none }
 }
