@@ -92,3 +92,21 @@ pub fn Graph.around(self, take centers: Set<NodeId>, radius: Int) -> Set<NodeId>
 pub fn Graph.expect_node(self, id: NodeId) fails NodeError {
   if not @has(id) { fail :unknown_node(id) }
 }
+
+// Whether some path of at most `hops` links leads from a node to one of the sources.
+pub spec fn Graph.reaches(self, id: NodeId, sources: [NodeId], hops: Int) -> Bool {
+  decreases hops
+
+  if hops < 0 or not @neighbors.has(id) { return false }
+  sources.has(id)
+    or (hops > 0 and any other in @neighbors[id] { @reaches(other, sources, hops - 1) })
+}
+
+// Whether an answer is the length of the shortest such path, or is none and no path fits the cap.
+pub spec fn Graph.is_shortest(self, id: NodeId, sources: [NodeId], cap: Int, answer: Int?) -> Bool {
+  match answer {
+    some(hops) =>
+      hops <= cap and @reaches(id, sources, hops) and not @reaches(id, sources, hops - 1)
+    none => not @reaches(id, sources, cap)
+  }
+}

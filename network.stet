@@ -1,8 +1,10 @@
 // Runs a recipe on a network, in rounds, while nodes and links come and go.
 
+part convergence
+
 import ./graph { Graph, NodeError, NodeId }
 import ./message { Cell, Message }
-import ./node { Piece, counts_from, update }
+import ./node { Piece, Spread, counts_from, hops_in, update }
 import ./progress { Progress }
 import ./recipe { Field, Number, Paint, Recipe, Region }
 
@@ -102,8 +104,12 @@ pub fn Network.step(edit self) {
 // Runs rounds until one more would change nothing, and returns how many it ran. If it fails, it has
 // still run those rounds, and another call carries on from there.
 pub fn Network.settle(edit self, max_rounds: Size) -> Size fails NotSettled {
+  claim identical(@graph, old @graph) and identical(@recipe, old @recipe)
+  claim if succeeds { @has_exact_distances() }
+
   var rounds: Size = 0
   loop {
+    invariant identical(@graph, old @graph) and identical(@recipe, old @recipe)
     decreases max_rounds - rounds
 
     changes = @next_changes()
@@ -114,12 +120,22 @@ pub fn Network.settle(edit self, max_rounds: Size) -> Size fails NotSettled {
   }
 
   @awake.clear()
+  proof stillness_is_exact(self)
   rounds
 }
 
 // Whether another round would change nothing.
 pub fn Network.is_settled(self) -> Bool {
-  @awake.all(id => @next_message(id) == @nodes[id].message)
+  claim if result { @has_exact_distances() }
+
+  for id in @awake {
+    invariant every other, node in @nodes { _rest.has(other) or @may_say(other, node.message) }
+
+    if @next_message(id) != @nodes[id].message { return false }
+  }
+
+  proof stillness_is_exact(self)
+  true
 }
 
 // Finds which fields are still settling, and at which nodes.
@@ -152,11 +168,15 @@ pub fn Network.value(self, id: NodeId) -> Value fails NodeError {
 
 // Whether a node took itself to be in a region, as of the last round.
 pub fn Network.is_in(self, region: Region, id: NodeId) -> Bool fails NodeError {
+  claim if succeeds { result == @is_member(region.slot, id) }
+
   @cell(region, id).is_present()
 }
 
 // A node's number as of the last round. A distance is none where no source is within its cap.
 pub fn Network.number(self, field: Number, id: NodeId) -> Int? fails NodeError {
+  claim if succeeds { result == @number_at(field.slot, id) }
+
   @cell(field, id).number()
 }
 
@@ -231,6 +251,33 @@ fn Network.send(edit self, take changes: List<Change<Value>>) {
 }
 
 // The rest is for the claims above, and is never compiled.
+
+// Whether each distance is, at every node, the shortest hop count to a source within its cap.
+spec fn Network.has_exact_distances(self) -> Bool {
+  every slot, piece in @recipe.pieces {
+    if piece is :distance(spread) { @is_exact(slot, @members(spread.sources), spread.cap) }
+  }
+}
+
+spec fn Network.is_exact(self, slot: Int, sources: [NodeId], cap: Int) -> Bool {
+  every id, _ in @nodes { @graph.is_shortest(id, sources, cap, @number_at(slot, id)) }
+}
+
+spec fn Network.members(self, slot: Int) -> [NodeId] {
+  @nodes.keys().filter(id => @is_member(slot, id))
+}
+
+spec fn Network.is_member(self, slot: Int, id: NodeId) -> Bool {
+  said(@nodes, id).get(slot) is some(cell) and cell.reading is not :nothing
+}
+
+spec fn Network.number_at(self, slot: Int, id: NodeId) -> Int? {
+  if said(@nodes, id).get(slot) is some(cell) and cell.reading is :number(number) {
+    number
+  } else {
+    none
+  }
+}
 
 // Whether some changes leave every node with a message that it may say in the next round.
 spec fn Network.is_next(self, changes: [Change<Value>]) -> Bool {

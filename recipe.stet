@@ -61,6 +61,9 @@ pub fn Recipe.everywhere(edit self) -> Region {
 // The number of hops to the nearest source, or none if that's more than `cap`. A lost source takes
 // up to `cap` rounds to be forgotten, so choose a cap that's no larger than the pattern needs.
 pub fn Recipe.distance(edit self, sources: Region, cap: Hops) -> Number {
+  claim @pieces[result.slot] is :distance(spread)
+    and spread == Spread { sources: sources.slot, cap }
+
   Number { slot: @add(:distance(Spread { sources: @slot_of(sources), cap })) }
 }
 
