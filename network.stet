@@ -53,6 +53,9 @@ pub fn Network.new(
 
 // Adds a node with no links. Until its first round, it's blank and in no region.
 pub fn Network.add(edit self, id: NodeId, take input: Input) fails NodeError {
+  claim fails == (old self).has(id)
+  claim if fails { identical(self, old self) }
+
   @graph.add(id)
   @nodes[id] = Node { input, message: List.filled(@recipe.pieces.size, Cell<Value> {}) }
   @awake.add(id)
@@ -60,6 +63,9 @@ pub fn Network.add(edit self, id: NodeId, take input: Input) fails NodeError {
 
 // Removes a node and its links.
 pub fn Network.remove(edit self, id: NodeId) fails NodeError {
+  claim fails == not (old self).has(id)
+  claim if fails { identical(self, old self) }
+
   @awake.add_all(@graph.remove(id))
   @awake.swap_remove(id)
   _ = @nodes.swap_remove(id)
@@ -74,6 +80,9 @@ pub fn Network.remove(edit self, id: NodeId) fails NodeError {
 
 // Changes what a node knows about itself, as when a switch on it is pressed.
 pub fn Network.set_input(edit self, id: NodeId, take input: Input) fails NodeError {
+  claim fails == not @has(id)
+  claim if fails { identical(self, old self) }
+
   @graph.expect_node(id)
   @nodes[id].input = input
   @awake.add(id)
@@ -81,6 +90,9 @@ pub fn Network.set_input(edit self, id: NodeId, take input: Input) fails NodeErr
 
 // Lets two nodes hear each other, if they don't already.
 pub fn Network.link(edit self, a: NodeId, b: NodeId) fails NodeError {
+  claim fails == not (@has(a) and @has(b))
+  claim if fails { identical(self, old self) }
+
   @graph.link(a, b)
   @awake.add(a)
   @awake.add(b)
@@ -88,6 +100,9 @@ pub fn Network.link(edit self, a: NodeId, b: NodeId) fails NodeError {
 
 // Cuts the link between two nodes, if they have one.
 pub fn Network.unlink(edit self, a: NodeId, b: NodeId) fails NodeError {
+  claim fails == not (@has(a) and @has(b))
+  claim if fails { identical(self, old self) }
+
   @graph.unlink(a, b)
   @awake.add(a)
   @awake.add(b)
