@@ -19,6 +19,9 @@ data Fields {
   own_leader: Number,
 }
 
+fn Fields.regions(self) -> List<Region> { [@starts, @seams, @halo, @corridor, @leaders] }
+fn Fields.numbers(self) -> List<Number> { [@from_start, @end_shade, @end_depth, @own_leader] }
+
 data Trial { settings: Settings, fields: Fields, wall: Network<Tile, Int>, world: World }
 
 fn is_start(tile: Tile) -> Bool { tile.is_start }
@@ -179,18 +182,53 @@ test "distances are exact one round after their cap" (settings: Settings, seed: 
   expect trial.numbers(trial.fields.from_start) == trial.world.distances(starts, settings.cap)
 }
 
+// What a node has for each field, with 1 for being in a region.
+fn Trial.readings(self, id: Int) -> List<Int?> {
+  in_regions = @fields.regions().map(region => some(Int(@wall.is_in(region, id))))
+  in_regions + @fields.numbers().map(field => @wall.number(field, id))
+}
+
+test "news travels at most one hop in a round" (settings: Settings, seed: u32, tile: Tile) {
+  var rng = random.new(seed)
+  var trial = busy_trial(settings, edit rng)
+  changed = try rng.choice(trial.world.ids())
+  var twin = copy trial
+  twin.apply(:put(changed, tile))
+  for hops in 0..6 {
+    trial.wall.step()
+    twin.wall.step()
+    reached = trial.world.distances([changed], hops)
+    for id in trial.world.ids() {
+      expect reached.has(id) or twin.readings(id) == trial.readings(id)
+    }
+  }
+}
+
+test "skipping quiet nodes makes no difference in any round" (settings: Settings, seed: u32) {
+  var rng = random.new(seed)
+  var trial = busy_trial(settings, edit rng)
+  var restless = copy trial
+  for _ in 0..40 {
+    event: Event = if rng.below(2) == 0 { :round } else { random_event(edit rng) }
+
+    // Setting a node's input makes it update in the next round, even if the input is the same.
+    for id, tile in trial.world.tiles { restless.wall.set_input(id, tile) }
+    trial.apply(event)
+    restless.apply(event)
+    for id in trial.world.ids() { expect restless.readings(id) == trial.readings(id) }
+  }
+}
+
 // Compares each field with an earlier copy of the trial, at the nodes where it was reported final.
 fn Trial.expect_final(self, earlier: Trial, progress: Progress) {
-  Fields { starts, from_start, end_shade, end_depth, seams, halo, corridor, leaders, own_leader } =
-    @fields
-  for region in [starts, seams, halo, corridor, leaders] {
+  for region in @fields.regions() {
     settling = progress.settling(region)
     for id in @world.ids() {
       expect settling.has(id) or @wall.is_in(region, id) == earlier.wall.is_in(region, id)
     }
   }
 
-  for field in [from_start, end_shade, end_depth, own_leader] {
+  for field in @fields.numbers() {
     settling = progress.settling(field)
     for id in @world.ids() {
       expect settling.has(id) or @wall.number(field, id) == earlier.wall.number(field, id)

@@ -1,4 +1,6 @@
 import patterns { Network, Recipe }
+import sim
+import tasks
 import ./shapes { Letters, is_letter, line, numbers, picture, settled_line }
 
 fn offset_from_m(letter: Char) -> Int { Int(letter) - Int('m') }
@@ -64,4 +66,14 @@ test "a value can be a record that owns text" {
   signs.link(0, 1)
   _ = signs.settle(99)
   expect signs.ids().map(id => signs.value(id).text) == ["0 away", "1 away", "lost"]
+}
+
+test "a field that was added after the network was made is a mistake" {
+  var recipe = Letters.new()
+  look = recipe.solid('o')
+  lights = line(recipe, look, "x")
+  late = recipe.own_id()
+  sim.allow_panics(2)
+  expect tasks.isolated(() => lights.number(late, 0)) fails tasks.StopReport { .. }
+  expect tasks.isolated(() => lights.progress().is_settled(late)) fails tasks.StopReport { .. }
 }
