@@ -52,3 +52,43 @@ test "a network with no nodes is settled" {
   lights = line(recipe, look, "")
   expect lights.is_settled() and lights.progress().is_settled(look)
 }
+
+test "a border is settling beside a node that's about to change" {
+  var recipe = Letters.new()
+  edge = recipe.border(recipe.marked(is_letter(_, 'S')))
+  look = recipe.solid('o')
+  var lights = settled_line(recipe, look, "SSSSS")
+  lights.set_input(2, '.')
+  progress = lights.progress()
+  expect progress.changing(edge).is_empty() and progress.settling(edge) == [1, 2, 3]
+}
+
+fn first_number(a: Int, _b: Int) -> Int { a }
+fn untinted(letter: Char, _amount: Int) -> Char { letter }
+fn is_any(_number: Int) -> Bool { true }
+
+test "a local piece is settling wherever any field that it reads is" {
+  var recipe = Letters.new()
+  all = recipe.everywhere()
+  still = recipe.own_id()
+  moving = recipe.distance(recipe.marked(is_letter(_, 'S')), 9)
+  numbers = [
+    recipe.calculate(moving, still, first_number),
+    recipe.calculate(still, moving, first_number),
+    recipe.choose(recipe.select(moving, is_any), still, still),
+    recipe.choose(all, moving, still),
+    recipe.choose(all, still, moving),
+  ]
+
+  paints = [
+    recipe.tint(recipe.stripes(moving, 1, ['o']), still, untinted),
+    recipe.tint(recipe.solid('o'), moving, untinted),
+  ]
+
+  var lights = settled_line(recipe, paints[0], "S...")
+  lights.remove(0)
+  progress = lights.progress()
+  for field in numbers { expect progress.settling(field) == [1, 2, 3] }
+  for field in paints { expect progress.settling(field) == [1, 2, 3] }
+  expect progress.is_settled(still)
+}
