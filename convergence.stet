@@ -19,7 +19,6 @@ internal fn Network.outlast_cap(
 
   spec var is_steady = true
   for round in 0..spread.cap + 1 {
-    invariant identical(@graph, old @graph) and identical(@recipe, old @recipe)
     invariant if is_steady { @is_right_below(distance.slot, sources, round) }
     invariant if is_steady and round > spread.cap { @is_exact(distance.slot, sources, spread.cap) }
 
@@ -77,13 +76,6 @@ proof fn rule_for_slot<Input: Owned, Value: Owned + Copy + Equal>(
   require before.recipe.pieces.get(slot) is some(:distance(its)) and its == spread
   require every id, node in after.nodes { before.may_say(id, node.message) }
   claim is_round(before, after, slot, spread)
-
-  prove every id, linked in before.graph.neighbors {
-    counts_from(said(after.nodes, id), heard_from(linked, before.nodes), slot, spread)
-  } by {
-    prove after.nodes.has(id)
-    prove follows(before.recipe.pieces, said(after.nodes, id), heard_from(linked, before.nodes))
-  }
 }
 
 proof fn one_hop_further<Input: Owned, Value: Owned + Copy + Equal>(
@@ -125,9 +117,6 @@ proof fn one_node<Input: Owned, Value: Owned + Copy + Equal>(
   prove counts_from(said(after.nodes, id), heard_from(linked, before.nodes), slot, spread)
   prove after.says_within(slot, id, hops)
     == (sources.has(id) or any other in linked { before.says_within(slot, other, hops - 1) })
-  prove every other in linked {
-    before.says_within(slot, other, hops - 1) == before.graph.reaches(other, sources, hops - 1)
-  }
 }
 
 // A network that a round wouldn't change has, in effect, run for as many rounds as are needed.

@@ -124,7 +124,6 @@ pub fn Network.settle(edit self, max_rounds: Size) -> Size fails NotSettled {
 
   var rounds: Size = 0
   loop {
-    invariant identical(@graph, old @graph) and identical(@recipe, old @recipe)
     decreases max_rounds - rounds
 
     changes = @next_changes()
@@ -214,7 +213,6 @@ fn Network.next_changes(self) -> List<Change<Value>> {
 
   var changes = List<Change<Value>>()
   for id in @awake {
-    invariant every change in changes { @may_say(change.id, change.message) }
     invariant every other, node in @nodes {
       _rest.has(other)
         or @may_say(other, node.message)

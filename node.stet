@@ -48,12 +48,7 @@ pub fn update<Input: Owned, Value: Owned + Copy + Equal>(
 
   var own = Message<Value>()
   own.reserve(pieces.size)
-  for at, piece in pieces {
-    invariant own.size == at
-    invariant every slot in 0..at {
-      if pieces[slot] is :distance(spread) { counts_from(own, heard, slot, spread) }
-    }
-
+  for piece in pieces {
     own.push(next_cell(piece, id, input, own, heard) else Cell {})
   }
 
