@@ -14,3 +14,14 @@
 5. Settled leaders are never closer than their spacing, and no candidate is left without one near.
 6. What is reported as settled doesn't change until the network is changed.
 7. A change that is refused leaves the network as it was.
+
+## Other rules that a user would notice
+- Linking a node to itself, repeating a link and cutting one that isn't there all do nothing.
+- A removed node's links go with it. Its id can be used again, for a node that remembers nothing.
+- A change shows only after a round, and a new node is blank and in no region until then.
+- In one round a node works through its whole recipe, so local pieces add no delay.
+- Which candidates lead depends only on the ids, the links and the seed. So a new node may displace
+  a leader, and a node that returns brings back the old pattern.
+- A route in `between` may double back, so slack also widens the region behind its landmarks.
+- `stripes` carries on evenly through negative numbers.
+- A `settle` that fails keeps the rounds that it ran.
