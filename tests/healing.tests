@@ -1,23 +1,33 @@
-// Runs a recipe that has every kind of piece through random damage, and compares it with the model.
+// Runs recipes through random damage, and compares them with the model. One recipe has every kind
+// of piece, and the others are composed at random.
 import patterns { Progress }
 import random
-import ./plans { Settings, Tile, full_plan }
+import ./plans { Settings, Tile, full_plan, some_plans }
 import ./trials { Event, Trial, busy_trial, random_event }
 
-test "any history settles to the model's pattern" (settings: Settings, events: List<Event>) {
-  var trial = Trial.new(full_plan(settings))
-  for event in events { trial.apply(event) }
-  _ = trial.wall.settle(1000)
-  trial.expect_model()
+test "any history settles to the model's pattern" (
+  settings: Settings,
+  seed: u32,
+  events: List<Event>,
+) {
+  var rng = random.new(seed)
+  for plan in some_plans(settings, edit rng) {
+    var trial = Trial.new(plan)
+    for event in events { trial.apply(event) }
+    _ = trial.wall.settle(1000)
+    trial.expect_model()
+  }
 }
 
 test "a busy network heals after each burst of damage" (settings: Settings, seed: u32) {
   var rng = random.new(seed)
-  var trial = busy_trial(full_plan(settings), edit rng)
-  for _ in 0..3 {
-    for _ in 0..=rng.below(8) { trial.apply(random_event(edit rng)) }
-    _ = trial.wall.settle(1000)
-    trial.expect_model()
+  for plan in some_plans(settings, edit rng) {
+    var trial = busy_trial(plan, edit rng)
+    for _ in 0..3 {
+      for _ in 0..=rng.below(8) { trial.apply(random_event(edit rng)) }
+      _ = trial.wall.settle(1000)
+      trial.expect_model()
+    }
   }
 }
 
@@ -32,32 +42,36 @@ test "distances are exact one round after their cap" (settings: Settings, seed: 
 
 test "news travels at most one hop in a round" (settings: Settings, seed: u32, tile: Tile) {
   var rng = random.new(seed)
-  var trial = busy_trial(full_plan(settings), edit rng)
-  changed = try rng.choice(trial.world.ids())
-  var twin = copy trial
-  twin.apply(:put(changed, tile))
-  for hops in 0..6 {
-    trial.wall.step()
-    twin.wall.step()
-    reached = trial.world.distances([changed], hops)
-    for id in trial.world.ids() {
-      expect reached.has(id) or twin.readings(id) == trial.readings(id)
+  for plan in some_plans(settings, edit rng) {
+    var trial = busy_trial(plan, edit rng)
+    changed = rng.choice(trial.world.ids()) else continue
+    var twin = copy trial
+    twin.apply(:put(changed, tile))
+    for hops in 0..6 {
+      trial.wall.step()
+      twin.wall.step()
+      reached = trial.world.distances([changed], hops)
+      for id in trial.world.ids() {
+        expect reached.has(id) or twin.readings(id) == trial.readings(id)
+      }
     }
   }
 }
 
 test "skipping quiet nodes makes no difference in any round" (settings: Settings, seed: u32) {
   var rng = random.new(seed)
-  var trial = busy_trial(full_plan(settings), edit rng)
-  var restless = copy trial
-  for _ in 0..40 {
-    event: Event = if rng.below(2) == 0 { :round } else { random_event(edit rng) }
+  for plan in some_plans(settings, edit rng) {
+    var trial = busy_trial(plan, edit rng)
+    var restless = copy trial
+    for _ in 0..40 {
+      event: Event = if rng.below(2) == 0 { :round } else { random_event(edit rng) }
 
-    // Setting a node's input makes it update in the next round, even if the input is the same.
-    for id, tile in trial.world.tiles { restless.wall.set_input(id, tile) }
-    trial.apply(event)
-    restless.apply(event)
-    for id in trial.world.ids() { expect restless.readings(id) == trial.readings(id) }
+      // Setting a node's input makes it update in the next round, even if the input is the same.
+      for id, tile in trial.world.tiles { restless.wall.set_input(id, tile) }
+      trial.apply(event)
+      restless.apply(event)
+      for id in trial.world.ids() { expect restless.readings(id) == trial.readings(id) }
+    }
   }
 }
 
@@ -73,17 +87,19 @@ fn Trial.expect_final(self, earlier: Trial, progress: Progress) {
 
 test "what is reported final doesn't change in any later round" (settings: Settings, seed: u32) {
   var rng = random.new(seed)
-  var trial = busy_trial(full_plan(settings), edit rng)
-  for _ in 0..rng.below(30) { trial.wall.step() }
-  for _ in 0..rng.below(3) { trial.apply(random_event(edit rng)) }
+  for plan in some_plans(settings, edit rng) {
+    var trial = busy_trial(plan, edit rng)
+    for _ in 0..rng.below(30) { trial.wall.step() }
+    for _ in 0..rng.below(3) { trial.apply(random_event(edit rng)) }
 
-  earlier = copy trial
-  progress = trial.wall.progress()
-  while not trial.wall.is_settled() {
-    trial.wall.step()
-    trial.expect_final(earlier, progress)
+    earlier = copy trial
+    progress = trial.wall.progress()
+    while not trial.wall.is_settled() {
+      trial.wall.step()
+      trial.expect_final(earlier, progress)
+    }
+
+    trial.expect_model()
+    for at in 0..trial.plan.size { expect trial.settling(trial.wall.progress(), at).is_empty() }
   }
-
-  trial.expect_model()
-  for at in 0..trial.plan.size { expect trial.settling(trial.wall.progress(), at).is_empty() }
 }

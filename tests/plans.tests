@@ -1,5 +1,6 @@
 // A recipe as plain data, so that the package and the model can each work from the same one.
 import patterns { Count, Hops, Number, Paint, Recipe, Region }
+import random
 
 pub data Tile { is_start: Bool, is_end: Bool, shade: u8 }
 
@@ -163,4 +164,64 @@ pub fn full_plan(settings: Settings) -> Plan {
 fn add(edit plan: Plan, call: Call) -> At {
   plan.push(call)
   plan.size - 1
+}
+
+// A recipe that a user might compose, with its own cap for each piece.
+pub fn random_plan(edit rng: random.Rng) -> Plan {
+  var plan: Plan = [:starts, :ends, :measured, :painted]
+  rng.shuffle(edit plan)
+  for _ in 0..=rng.below(12) { plan.push(random_call(build(plan).fields, edit rng)) }
+  plan
+}
+
+// The pieces that listen to neighbors come up most often.
+fn random_call(fields: [AnyField], edit rng: random.Rng) -> Call {
+  region = pick(fields, edit rng, field => field is :region(_))
+  other_region = pick(fields, edit rng, field => field is :region(_))
+  number = pick(fields, edit rng, field => field is :number(_))
+  field = pick(fields, edit rng, _ => true)
+  same_kind = pick(fields, edit rng, other => other.kind() == fields[field].kind())
+  cap = rng.below(8)
+  match rng.below(30) {
+    0..=2 => :distance(region, cap)
+    3..=5 => :copy_nearest(field, region, cap)
+    6..=8 => :leaders(region, cap + 1, rng.below(9))
+    9..=12 => :between(region, other_region, rng.below(5), cap)
+    13..=14 => :border(field)
+    15 => :zones(region, other_region, 1 + rng.below(9), cap)
+    16 => :near(region, cap)
+    17 => :select(number)
+    18 => :present(field)
+    19 => :outside(region)
+    20 => :choose(region, field, same_kind)
+    21 => :only_in(field, region)
+    22 => :overlay(field, same_kind)
+    23 => :stripes(number, 1 + rng.below(3))
+    24 => :shade(number)
+    25 => :tint(pick(fields, edit rng, other => other is :paint(_)), number)
+    26 => :calculate(number, pick(fields, edit rng, other => other is :number(_)))
+    27 => :everywhere
+    28 => :own_id
+    else => :solid(rng.below(3))
+  }
+}
+
+fn pick(fields: [AnyField], edit rng: random.Rng, fits: fn(AnyField) -> Bool) -> At {
+  positions = List.filled_by(fields.size, at => at).filter(at => fits(fields[at]))
+  rng.choice(positions) else panic("a plan starts with a field of each kind")
+}
+
+fn AnyField.kind(self) -> Str {
+  match self {
+    :region(_) => "region"
+    :number(_) => "number"
+    :paint(_) => "paint"
+  }
+}
+
+// The full plan, and some random ones.
+pub fn some_plans(settings: Settings, edit rng: random.Rng) -> List<Plan> {
+  var plans: List<Plan> = [full_plan(settings)]
+  for _ in 0..4 { plans.push(random_plan(edit rng)) }
+  plans
 }
