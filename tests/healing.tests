@@ -103,3 +103,23 @@ test "what is reported final doesn't change in any later round" (settings: Setti
     for at in 0..trial.plan.size { expect trial.settling(trial.wall.progress(), at).is_empty() }
   }
 }
+
+// On a busy network, nearly every node is settling for some reason, which hides a reason that the
+// report overlooks. So this makes one change to a network at rest.
+test "each round's report on a lone change is kept" (settings: Settings, seed: u32) {
+  var rng = random.new(seed)
+  for plan in some_plans(settings, edit rng) {
+    var trial = busy_trial(plan, edit rng)
+    _ = trial.wall.settle(1000)
+    for _ in 0..8 {
+      trial.apply(random_event(edit rng))
+      var reports = List<(Trial, Progress)>()
+      while not trial.wall.is_settled() {
+        expect reports.size < 1000
+        reports.push((trial, trial.wall.progress()))
+        trial.wall.step()
+        for (earlier, progress) in reports { trial.expect_final(earlier, progress) }
+      }
+    }
+  }
+}

@@ -1,4 +1,4 @@
-import ./shapes { Letters, is_letter, line, settled_line }
+import ./shapes { Letters, is_letter, line, members, settled_line }
 
 test "a field settles before those that are built on it, and apart from the others" {
   var recipe = Letters.new()
@@ -91,4 +91,42 @@ test "a local piece is settling wherever any field that it reads is" {
   for field in numbers { expect progress.settling(field) == [1, 2, 3] }
   for field in paints { expect progress.settling(field) == [1, 2, 3] }
   expect progress.is_settled(still)
+}
+
+test "a piece that listens to neighbors is settling while a field that it reads looks still" {
+  var recipe = Letters.new()
+  all = recipe.everywhere()
+  still = recipe.marked(is_letter(_, 'B'))
+  moving = recipe.near(recipe.marked(is_letter(_, 'S')), 9)
+  regions = [
+    recipe.border(recipe.overlay(moving, still)),
+    recipe.near(moving, 5),
+    recipe.copy_nearest(moving, still, 5),
+    recipe.copy_nearest(all, moving, 5),
+    recipe.between(moving, still, 0, 5),
+    recipe.between(still, moving, 0, 5),
+    recipe.leaders(moving, 2),
+  ]
+
+  look = recipe.solid('o')
+  var lights = settled_line(recipe, look, "S...B")
+  lights.remove(0)
+  earlier = copy lights
+  progress = lights.progress()
+  _ = lights.settle(99)
+  for region in regions {
+    expect progress.changing(region).is_empty() and progress.settling(region) == [1, 2, 3, 4]
+    expect members(lights, region) != members(earlier, region)
+  }
+}
+
+test "a route is settling as far as its cap from a new start" {
+  var recipe = Letters.new()
+  route = recipe.between(recipe.marked(is_letter(_, 'A')), recipe.marked(is_letter(_, 'B')), 0, 3)
+  look = recipe.solid('o')
+  var lights = settled_line(recipe, look, "...B..")
+  lights.set_input(0, 'A')
+  expect lights.progress().settling(route) == [0, 1, 2, 3]
+  _ = lights.settle(99)
+  expect members(lights, route) == "####.."
 }
