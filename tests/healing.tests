@@ -5,15 +5,29 @@ import random
 import ./plans { Settings, Tile, full_plan, some_plans }
 import ./trials { Event, Trial, busy_trial, random_event }
 
+// An Event with so few ids that generated ones often name the same node.
+type Id = Int where -2 <= it < 22
+type CloseEvent = put(Id, Tile) | remove(Id) | link(Id, Id) | unlink(Id, Id) | round
+
+fn CloseEvent.widened(self) -> Event {
+  match self {
+    :put(id, tile) => :put(id, tile)
+    :remove(id) => :remove(id)
+    :link(a, b) => :link(a, b)
+    :unlink(a, b) => :unlink(a, b)
+    :round => :round
+  }
+}
+
 test "any history settles to the model's pattern" (
   settings: Settings,
   seed: u32,
-  events: List<Event>,
+  events: List<CloseEvent>,
 ) {
   var rng = random.new(seed)
   for plan in some_plans(settings, edit rng) {
     var trial = Trial.new(plan)
-    for event in events { trial.apply(event) }
+    for event in events { trial.apply(event.widened()) }
     _ = trial.wall.settle(1000)
     trial.expect_model()
   }

@@ -73,8 +73,7 @@ fn Trial.rebuilt(self) -> Trial {
   fresh
 }
 
-pub type Id = Int where -2 <= it < 22
-pub type Event = put(Id, Tile) | remove(Id) | link(Id, Id) | unlink(Id, Id) | round
+pub type Event = put(Int, Tile) | remove(Int) | link(Int, Int) | unlink(Int, Int) | round
 
 // An event that names a missing node is refused by the network, and ignored by the world.
 pub fn Trial.apply(edit self, event: Event) {
