@@ -4,6 +4,8 @@
 // than the spacing. So the best candidate always leads, the second best depends only on the best,
 // and so on down. That has one outcome, whatever the nodes believed at the start.
 
+part proofs/ranks
+
 import ./graph { NodeId }
 import ./message { Cell, Hops, Rival }
 
@@ -33,7 +35,7 @@ pub fn elect<Value: Owned>(
 }
 
 // Ranking by the id itself would make a line of consecutive ids decide one leader at a time, from
-// one end. Each step of the scrambling can be undone, so no two nodes have the same rank.
+// one end.
 pub fn rank_of(id: NodeId, seed: Int) -> u64 { scramble(scramble(u64.wrap(seed)) +% u64.wrap(id)) }
 
 // This is SplitMix64's mixing function.
@@ -42,4 +44,13 @@ fn scramble(bits: u64) -> u64 {
   second = (first ^ (first >> 30)) *% 0xbf58_476d_1ce4_e5b9
   third = (second ^ (second >> 27)) *% 0x94d0_49bb_1331_11eb
   third ^ (third >> 31)
+}
+
+// No two nodes have the same rank, so one never takes news of another for its own echo.
+pub proof fn ranks_differ(a: NodeId, b: NodeId, seed: Int) {
+  claim (rank_of(a, seed) == rank_of(b, seed)) == (a == b)
+
+  spec offset = scramble(u64.wrap(seed))
+  scrambling_is_undone(offset +% u64.wrap(a))
+  scrambling_is_undone(offset +% u64.wrap(b))
 }
