@@ -42,12 +42,20 @@ pub fn Graph.remove(edit self, id: NodeId) -> Set<NodeId> fails NodeError {
     (old @neighbors)[other].has(id) or identical(linked, (old @neighbors)[other])
   }
 
+  claim every x: NodeId, y: NodeId {
+    @links(x, y) == ((old self).links(x, y) and x != id and y != id)
+  }
+
   @expect_node(id)
   linked = copy @neighbors[id]
   for neighbor in linked {
     invariant every other: NodeId { @has(other) == (old self).has(other) }
     invariant every other, now in @neighbors {
       other == id or linked.has(other) or identical(now, (old @neighbors)[other])
+    }
+
+    invariant every x: NodeId, y: NodeId {
+      x == id or y == id or @links(x, y) == (old self).links(x, y)
     }
 
     invariant every left in @neighbors[id] { _rest.has(left) }
@@ -91,6 +99,10 @@ pub fn Graph.around(self, take centers: Set<NodeId>, radius: Int) -> Set<NodeId>
 
 pub fn Graph.expect_node(self, id: NodeId) fails NodeError {
   if not @has(id) { fail :unknown_node(id) }
+}
+
+pub spec fn Graph.links(self, a: NodeId, b: NodeId) -> Bool {
+  @neighbors.get(a) is some(linked) and linked.has(b)
 }
 
 // Whether some path of at most `hops` links leads from a node to one of the sources.

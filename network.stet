@@ -25,6 +25,11 @@ pub type Network<Input: Owned, Value: Owned + Copy + Equal> {
   claim every id: NodeId { @nodes.has(id) == @graph.neighbors.has(id) }
   claim every id in @awake { @nodes.has(id) }
 
+  // No call changes the recipe, or what the nodes show of it.
+  claim every pub method {
+    identical((@recipe, @look, @blank), old (@recipe, @look, @blank))
+  }
+
   // Skipping a node never leaves a distance out of date.
   claim every id, node in @nodes {
     @awake.has(id)
@@ -55,6 +60,9 @@ pub fn Network.new(
 pub fn Network.add(edit self, id: NodeId, take input: Input) fails NodeError {
   claim fails == (old self).has(id)
   claim if fails { identical(self, old self) }
+  claim if succeeds { identical(@input_of(id), some(input)) }
+  claim @keeps_inputs(old self, but: id)
+  claim every x: NodeId, y: NodeId { @graph.links(x, y) == (old @graph).links(x, y) }
 
   @graph.add(id)
   @nodes[id] = Node { input, message: List.filled(@recipe.pieces.size, Cell<Value> {}) }
@@ -65,6 +73,10 @@ pub fn Network.add(edit self, id: NodeId, take input: Input) fails NodeError {
 pub fn Network.remove(edit self, id: NodeId) fails NodeError {
   claim fails == not (old self).has(id)
   claim if fails { identical(self, old self) }
+  claim not @has(id) and @keeps_inputs(old self, but: id)
+  claim every x: NodeId, y: NodeId {
+    @graph.links(x, y) == ((old @graph).links(x, y) and x != id and y != id)
+  }
 
   @awake.add_all(@graph.remove(id))
   @awake.swap_remove(id)
@@ -82,6 +94,8 @@ pub fn Network.remove(edit self, id: NodeId) fails NodeError {
 pub fn Network.set_input(edit self, id: NodeId, take input: Input) fails NodeError {
   claim fails == not @has(id)
   claim if fails { identical(self, old self) }
+  claim if succeeds { identical(@input_of(id), some(input)) }
+  claim @keeps_inputs(old self, but: id) and identical(@graph, old @graph)
 
   @graph.expect_node(id)
   @nodes[id].input = input
@@ -92,6 +106,12 @@ pub fn Network.set_input(edit self, id: NodeId, take input: Input) fails NodeErr
 pub fn Network.link(edit self, a: NodeId, b: NodeId) fails NodeError {
   claim fails == not (@has(a) and @has(b))
   claim if fails { identical(self, old self) }
+  claim @keeps_inputs(old self, but: none)
+  claim if succeeds {
+    every x: NodeId, y: NodeId {
+      @graph.links(x, y) == ((old @graph).links(x, y) or (a != b and is_pair(x, y, a, b)))
+    }
+  }
 
   @graph.link(a, b)
   @awake.add(a)
@@ -102,6 +122,10 @@ pub fn Network.link(edit self, a: NodeId, b: NodeId) fails NodeError {
 pub fn Network.unlink(edit self, a: NodeId, b: NodeId) fails NodeError {
   claim fails == not (@has(a) and @has(b))
   claim if fails { identical(self, old self) }
+  claim @keeps_inputs(old self, but: none)
+  claim every x: NodeId, y: NodeId {
+    @graph.links(x, y) == ((old @graph).links(x, y) and not is_pair(x, y, a, b))
+  }
 
   @graph.unlink(a, b)
   @awake.add(a)
@@ -110,7 +134,7 @@ pub fn Network.unlink(edit self, a: NodeId, b: NodeId) fails NodeError {
 
 // Runs one round, in which all the nodes hear their neighbors' last messages and then update.
 pub fn Network.step(edit self) {
-  claim identical(@graph, old @graph) and identical(@recipe, old @recipe)
+  claim @is_unchanged(old self)
   claim every id, node in @nodes { (old self).may_say(id, node.message) }
 
   @send(@next_changes())
@@ -119,7 +143,7 @@ pub fn Network.step(edit self) {
 // Runs rounds until one more would change nothing, and returns how many it ran. If it fails, it has
 // still run those rounds, and another call carries on from there.
 pub fn Network.settle(edit self, max_rounds: Size) -> Size fails NotSettled {
-  claim identical(@graph, old @graph) and identical(@recipe, old @recipe)
+  claim @is_unchanged(old self)
   claim if succeeds { @has_exact_distances() }
 
   var rounds: Size = 0
@@ -228,12 +252,12 @@ fn Network.next_changes(self) -> List<Change<Value>> {
 
 fn Network.send(edit self, take changes: List<Change<Value>>) {
   proved require @is_next(changes)
-  claim identical(@graph, old @graph) and identical(@recipe, old @recipe)
+  claim @is_unchanged(old self)
   claim every id, node in @nodes { (old self).may_say(id, node.message) }
 
   @awake.clear()
   for at, change in take changes {
-    invariant identical(@graph, old @graph) and identical(@recipe, old @recipe)
+    invariant @is_unchanged(old self)
     invariant every id: NodeId { @nodes.has(id) == (old @nodes).has(id) }
     invariant every id in @awake { @nodes.has(id) }
     invariant every id, node in @nodes {
@@ -264,6 +288,27 @@ fn Network.send(edit self, take changes: List<Change<Value>>) {
 }
 
 // The rest is for the claims above, and is never compiled.
+
+spec fn Network.input_of(self, id: NodeId) -> Input? {
+  if @nodes.get(id) is some(node) { node.input } else { none }
+}
+
+// Whether the same nodes are there as before, with the same inputs, apart from the one that's
+// named.
+spec fn Network.keeps_inputs(self, before: Network<Input, Value>, but: NodeId?) -> Bool {
+  every id: NodeId { id == but or identical(@input_of(id), before.input_of(id)) }
+}
+
+// Whether all that the user set up is as it was before.
+spec fn Network.is_unchanged(self, before: Network<Input, Value>) -> Bool {
+  identical(@recipe, before.recipe)
+    and identical(@graph, before.graph)
+    and @keeps_inputs(before, but: none)
+}
+
+spec fn is_pair(x: NodeId, y: NodeId, a: NodeId, b: NodeId) -> Bool {
+  (x == a and y == b) or (x == b and y == a)
+}
 
 // Whether each distance is, at every node, the shortest hop count to a source within its cap.
 spec fn Network.has_exact_distances(self) -> Bool {
