@@ -6,7 +6,7 @@
 part of network
 
 // Nothing calls this. It runs one more round than a distance's cap, and returns true if the
-// distance's region was `sources` in each. A marked region is steady from the first round on.
+// distance's region was `sources` in each.
 internal fn Network.outlast_cap(
   edit self,
   distance: Number,
@@ -14,11 +14,16 @@ internal fn Network.outlast_cap(
   spread: Spread,
 ) -> ProofOnly<Bool> {
   require @recipe.pieces[distance.slot] is :distance(its) and its == spread
-  claim identical(@graph, old @graph)
+  claim @is_unchanged(old self)
   claim if result { @is_exact(distance.slot, sources, spread.cap) }
+
+  // A marked region is the nodes whose input passes its test, from the first round on.
+  claim if (old self).marks(spread.sources, sources) { result }
 
   spec var is_steady = true
   for round in 0..spread.cap + 1 {
+    invariant @is_unchanged(old self)
+    invariant if (old self).marks(spread.sources, sources) { is_steady }
     invariant if is_steady { @is_right_below(distance.slot, sources, round) }
     invariant if is_steady and round > spread.cap { @is_exact(distance.slot, sources, spread.cap) }
 
@@ -35,6 +40,12 @@ internal fn Network.outlast_cap(
   }
 
   proof_only(is_steady)
+}
+
+// Whether a piece is a marked region, whose test is passed by the inputs of just these nodes.
+spec fn Network.marks(self, slot: Int, members: [NodeId]) -> Bool {
+  @recipe.pieces.get(slot) is some(:marked(is_marked))
+    and every id, node in @nodes { is_marked(node.input) == members.has(id) }
 }
 
 spec fn Network.has_members(self, slot: Int, members: [NodeId]) -> Bool {

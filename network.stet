@@ -4,7 +4,7 @@ part convergence
 
 import ./graph { Graph, NodeError, NodeId }
 import ./message { Cell, Message }
-import ./node { Piece, Spread, counts_from, hops_in, update }
+import ./node { Piece, Spread, counts_from, has_reading, hops_in, number_in, obeys, update }
 import ./progress { Progress }
 import ./recipe { Field, Number, Paint, Recipe, Region }
 
@@ -30,10 +30,10 @@ pub type Network<Input: Owned, Value: Owned + Copy + Equal> {
     identical((@recipe, @look, @blank), old (@recipe, @look, @blank))
   }
 
-  // Skipping a node never leaves a distance out of date.
+  // Skipping a node never leaves its message out of date.
   claim every id, node in @nodes {
     @awake.has(id)
-      or follows(@recipe.pieces, node.message, heard_from(@graph.neighbors[id], @nodes))
+      or follows(@recipe.pieces, node.input, node.message, heard_from(@graph.neighbors[id], @nodes))
   }
 
 // `settle` ran all the rounds that it was allowed, and the network was still changing.
@@ -52,6 +52,8 @@ pub fn Network.new(
   look: Paint,
   take blank: Value,
 ) -> Network<Input, Value> {
+  claim identical(result.recipe, recipe) and result.nodes.is_empty()
+
   recipe.expect_field(look)
   Network { recipe, look, blank, graph: Graph.new(), nodes: Map(), awake: Set() }
 }
@@ -136,6 +138,7 @@ pub fn Network.unlink(edit self, a: NodeId, b: NodeId) fails NodeError {
 pub fn Network.step(edit self) {
   claim @is_unchanged(old self)
   claim every id, node in @nodes { (old self).may_say(id, node.message) }
+  claim @has_exact_marks()
 
   @send(@next_changes())
 }
@@ -144,7 +147,7 @@ pub fn Network.step(edit self) {
 // still run those rounds, and another call carries on from there.
 pub fn Network.settle(edit self, max_rounds: Size) -> Size fails NotSettled {
   claim @is_unchanged(old self)
-  claim if succeeds { @has_exact_distances() }
+  claim if succeeds { @has_exact_marks() and @has_exact_distances() }
 
   var rounds: Size = 0
   loop {
@@ -164,7 +167,7 @@ pub fn Network.settle(edit self, max_rounds: Size) -> Size fails NotSettled {
 
 // Whether another round would change nothing.
 pub fn Network.is_settled(self) -> Bool {
-  claim if result { @has_exact_distances() }
+  claim if result { @has_exact_marks() and @has_exact_distances() }
 
   for id in @awake {
     invariant every other, node in @nodes { _rest.has(other) or @may_say(other, node.message) }
@@ -206,6 +209,7 @@ pub fn Network.value(self, id: NodeId) -> Value fails NodeError {
 
 // Whether a node took itself to be in a region, as of the last round.
 pub fn Network.is_in(self, region: Region, id: NodeId) -> Bool fails NodeError {
+  claim fails == not @has(id)
   claim if succeeds { result == @is_member(region.slot, id) }
 
   @cell(region, id).is_present()
@@ -213,6 +217,7 @@ pub fn Network.is_in(self, region: Region, id: NodeId) -> Bool fails NodeError {
 
 // A node's number as of the last round. A distance is none where no source is within its cap.
 pub fn Network.number(self, field: Number, id: NodeId) -> Int? fails NodeError {
+  claim fails == not @has(id)
   claim if succeeds { result == @number_at(field.slot, id) }
 
   @cell(field, id).number()
@@ -224,7 +229,8 @@ fn Network.cell<Input, Value, Kind>(self, field: Field<Kind>, id: NodeId) -> rea
 }
 
 fn Network.next_message(self, id: NodeId) -> Message<Value> {
-  claim @nodes.has(id) and follows(@recipe.pieces, result, heard_from(@graph.neighbors[id], @nodes))
+  claim @nodes.has(id)
+    and follows(@recipe.pieces, @nodes[id].input, result, heard_from(@graph.neighbors[id], @nodes))
 
   heard = @graph.neighbors[id].map(other => @nodes[other].message[..])
   prove identical(heard[..], heard_from(@graph.neighbors[id], @nodes))
@@ -310,6 +316,15 @@ spec fn is_pair(x: NodeId, y: NodeId, a: NodeId, b: NodeId) -> Bool {
   (x == a and y == b) or (x == b and y == a)
 }
 
+// Whether each marked region is just the nodes whose input passes its test.
+spec fn Network.has_exact_marks(self) -> Bool {
+  every slot, piece in @recipe.pieces {
+    if piece is :marked(is_marked) {
+      every id, node in @nodes { @is_member(slot, id) == is_marked(node.input) }
+    }
+  }
+}
+
 // Whether each distance is, at every node, the shortest hop count to a source within its cap.
 spec fn Network.has_exact_distances(self) -> Bool {
   every slot, piece in @recipe.pieces {
@@ -326,16 +341,10 @@ spec fn Network.members(self, slot: Int) -> [NodeId] {
 }
 
 spec fn Network.is_member(self, slot: Int, id: NodeId) -> Bool {
-  said(@nodes, id).get(slot) is some(cell) and cell.reading is not :nothing
+  has_reading(said(@nodes, id), slot)
 }
 
-spec fn Network.number_at(self, slot: Int, id: NodeId) -> Int? {
-  if said(@nodes, id).get(slot) is some(cell) and cell.reading is :number(number) {
-    number
-  } else {
-    none
-  }
-}
+spec fn Network.number_at(self, slot: Int, id: NodeId) -> Int? { number_in(said(@nodes, id), slot) }
 
 // Whether some changes leave every node with a message that it may say in the next round.
 spec fn Network.is_next(self, changes: [Change<Value>]) -> Bool {
@@ -346,20 +355,20 @@ spec fn Network.is_next(self, changes: [Change<Value>]) -> Bool {
 
 spec fn Network.may_say(self, id: NodeId, message: [Cell<Value>]) -> Bool {
   @graph.neighbors.get(id) is some(linked)
-    and follows(@recipe.pieces, message, heard_from(linked, @nodes))
+    and @nodes.get(id) is some(node)
+    and follows(@recipe.pieces, node.input, message, heard_from(linked, @nodes))
 }
 
-// Whether all the distances in a message follow from the messages that the node heard.
+// Whether a message keeps each piece's rule, given the node's input and what it heard.
 spec fn follows<Input: Owned, Value: Owned>(
   pieces: [Piece<Input, Value>],
+  input: Input,
   own: [Cell<Value>],
   heard: [[Cell<Value>]],
 ) -> Bool {
   opaque
 
-  every slot, piece in pieces {
-    if piece is :distance(spread) { counts_from(own, heard, slot, spread) }
-  }
+  every slot, piece in pieces { obeys(piece, input, own, heard, slot) }
 }
 
 spec fn heard_from<Input: Owned, Value: Owned>(

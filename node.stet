@@ -42,9 +42,7 @@ pub fn update<Input: Owned, Value: Owned + Copy + Equal>(
   heard: [[Cell<Value>]],
 ) -> Message<Value> {
   claim result.size == pieces.size
-  claim every slot, piece in pieces {
-    if piece is :distance(spread) { counts_from(result, heard, slot, spread) }
-  }
+  claim every slot, piece in pieces { obeys(piece, input, result, heard, slot) }
 
   var own = Message<Value>()
   own.reserve(pieces.size)
@@ -64,9 +62,7 @@ fn next_cell<Input: Owned, Value: Owned + Copy + Equal>(
   own: [Cell<Value>],
   heard: [[Cell<Value>]],
 ) -> Cell<Value>? {
-  claim if piece is :distance(spread) {
-    spread.sources < own.size and counts_from(own + [result else Cell {}], heard, own.size, spread)
-  }
+  claim obeys(piece, input, own + [result else Cell {}], heard, own.size)
 
   slot = own.size
   match piece {
@@ -176,6 +172,21 @@ fn rivals_heard<Value: Owned>(heard: [[Cell<Value>]], slot: Slot) -> List<Rival>
   rivals
 }
 
+// Whether a message's cell for a piece keeps that piece's rule. The other pieces are only tested.
+pub spec fn obeys<Input: Owned, Value: Owned>(
+  piece: Piece<Input, Value>,
+  input: Input,
+  own: [Cell<Value>],
+  heard: [[Cell<Value>]],
+  slot: Int,
+) -> Bool {
+  match piece {
+    :marked(is_marked) => has_reading(own, slot) == is_marked(input)
+    :distance(spread) => counts_from(own, heard, slot, spread)
+    else => true
+  }
+}
+
 // The rule for a distance: a source is at 0, and any other node is one past its nearest neighbor,
 // unless that's over the cap.
 pub spec fn counts_from<Value: Owned>(
@@ -185,8 +196,8 @@ pub spec fn counts_from<Value: Owned>(
   spread: Spread,
 ) -> Bool {
   spread.sources < slot < own.size
-    and own[slot].number() == hops_in(own, slot)
-    and if own[spread.sources].is_present() {
+    and number_in(own, slot) == hops_in(own, slot)
+    and if has_reading(own, spread.sources) {
       hops_in(own, slot) == 0
     } else {
       (if hops_in(own, slot) is some(hops) {
@@ -202,4 +213,12 @@ pub spec fn counts_from<Value: Owned>(
 
 pub spec fn hops_in<Value: Owned>(message: [Cell<Value>], slot: Int) -> Int? {
   if message.get(slot) is some(cell) and cell.note is :hops(hops) { hops } else { none }
+}
+
+pub spec fn has_reading<Value: Owned>(message: [Cell<Value>], slot: Int) -> Bool {
+  message.get(slot) is some(cell) and cell.reading is not :nothing
+}
+
+pub spec fn number_in<Value: Owned>(message: [Cell<Value>], slot: Int) -> Int? {
+  if message.get(slot) is some(cell) and cell.reading is :number(number) { number } else { none }
 }

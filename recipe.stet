@@ -27,11 +27,17 @@ pub type Count = Size where it >= 1
 pub type Recipe<Input: Owned, Value: Owned + Copy + Equal> {
   internal readonly pieces: List<Piece<Input, Value>>,
 }
+  // A field goes on meaning the same piece, whatever is added later.
+  claim every method {
+    (old @pieces).size <= @pieces.size and identical(@pieces[..(old @pieces).size], old @pieces)
+  }
 
 pub fn Recipe.new() -> Recipe<Input, Value> { Recipe { pieces: [] } }
 
 // The nodes whose input passes a test.
 pub fn Recipe.marked(edit self, take is_marked: fn(Input) -> Bool) -> Region {
+  claim @pieces[result.slot] is :marked(its) and identical(its, is_marked)
+
   Region { slot: @add(:marked(is_marked)) }
 }
 
