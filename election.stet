@@ -16,6 +16,19 @@ pub fn elect<Value: Owned>(
   spacing: Hops,
   take heard: List<Rival>,
 ) -> Cell<Value> {
+  claim (result.reading is not :nothing)
+    == (is_candidate and every rival in old heard { not beats(rival, rank, spacing) })
+  claim if result.reading is not :nothing {
+    rivals_of(result) == [Rival { hops: 0, rank }]
+  } else {
+    (every told in rivals_of(result) {
+      any rival in old heard { is_one_further(told, rival) }
+    })
+      and every rival in old heard {
+        if is_news(rival, rank, spacing) { covers(rivals_of(result), rival.hops + 1, rival.rank) }
+      }
+  }
+
   // News of the node itself is only an echo, which may be out of date.
   heard.retain(rival => rival.rank != rank and rival.hops + 1 < spacing)
   if is_candidate and heard.all(rival => rival.rank > rank) {
@@ -26,7 +39,13 @@ pub fn elect<Value: Owned>(
   // news may run out here, while a worse one's has further to go.
   heard.sort()
   var rivals = List<Rival>()
-  for rival in heard {
+  for at, rival in heard {
+    invariant every told in rivals {
+      any earlier in heard[..at] { is_one_further(told, earlier) }
+    }
+
+    invariant every earlier in heard[..at] { covers(rivals, earlier.hops + 1, earlier.rank) }
+
     if rivals.last() is some(nearer) and nearer.rank <= rival.rank { continue }
     rivals.push(Rival { hops: rival.hops + 1, rank: rival.rank })
   }
@@ -44,6 +63,28 @@ fn scramble(bits: u64) -> u64 {
   second = (first ^ (first >> 30)) *% 0xbf58_476d_1ce4_e5b9
   third = (second ^ (second >> 27)) *% 0x94d0_49bb_1331_11eb
   third ^ (third >> 31)
+}
+
+// Whether a leader that a neighbor told of is another node, and nearer than the spacing.
+pub spec fn is_news(rival: Rival, rank: u64, spacing: Int) -> Bool {
+  rival.rank != rank and rival.hops + 1 < spacing
+}
+
+pub spec fn beats(rival: Rival, rank: u64, spacing: Int) -> Bool {
+  is_news(rival, rank, spacing) and rival.rank < rank
+}
+
+pub spec fn is_one_further(told: Rival, heard: Rival) -> Bool {
+  told.rank == heard.rank and told.hops == heard.hops + 1
+}
+
+// Whether one of some leaders is at least this near, and at least this good.
+pub spec fn covers(rivals: [Rival], hops: Int, rank: u64) -> Bool {
+  any rival in rivals { rival.hops <= hops and rival.rank <= rank }
+}
+
+pub spec fn rivals_of<Value: Owned>(cell: Cell<Value>) -> [Rival] {
+  if cell.note is :rivals(rivals) { rivals } else { [] }
 }
 
 // No two nodes have the same rank, so one never takes news of another for its own echo.

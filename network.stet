@@ -33,7 +33,13 @@ pub type Network<Input: Owned, Value: Owned + Copy + Equal> {
   // Skipping a node never leaves its message out of date.
   claim every id, node in @nodes {
     @awake.has(id)
-      or follows(@recipe.pieces, node.input, node.message, heard_from(@graph.neighbors[id], @nodes))
+      or follows(
+        @recipe.pieces,
+        id,
+        node.input,
+        node.message,
+        heard_from(@graph.neighbors[id], @nodes),
+      )
   }
 
 // `settle` ran all the rounds that it was allowed, and the network was still changing.
@@ -230,7 +236,13 @@ fn Network.cell<Input, Value, Kind>(self, field: Field<Kind>, id: NodeId) -> rea
 
 fn Network.next_message(self, id: NodeId) -> Message<Value> {
   claim @nodes.has(id)
-    and follows(@recipe.pieces, @nodes[id].input, result, heard_from(@graph.neighbors[id], @nodes))
+    and follows(
+      @recipe.pieces,
+      id,
+      @nodes[id].input,
+      result,
+      heard_from(@graph.neighbors[id], @nodes),
+    )
 
   heard = @graph.neighbors[id].map(other => @nodes[other].message[..])
   prove identical(heard[..], heard_from(@graph.neighbors[id], @nodes))
@@ -356,19 +368,20 @@ spec fn Network.is_next(self, changes: [Change<Value>]) -> Bool {
 spec fn Network.may_say(self, id: NodeId, message: [Cell<Value>]) -> Bool {
   @graph.neighbors.get(id) is some(linked)
     and @nodes.get(id) is some(node)
-    and follows(@recipe.pieces, node.input, message, heard_from(linked, @nodes))
+    and follows(@recipe.pieces, id, node.input, message, heard_from(linked, @nodes))
 }
 
 // Whether a message keeps each piece's rule, given the node's input and what it heard.
 spec fn follows<Input: Owned, Value: Owned>(
   pieces: [Piece<Input, Value>],
+  id: NodeId,
   input: Input,
   own: [Cell<Value>],
   heard: [[Cell<Value>]],
 ) -> Bool {
   opaque
 
-  every slot, piece in pieces { obeys(piece, input, own, heard, slot) }
+  every slot, piece in pieces { obeys(piece, id, input, own, heard, slot) }
 }
 
 spec fn heard_from<Input: Owned, Value: Owned>(

@@ -1,7 +1,7 @@
 // What one node does in one round. Nothing here can see the network: a node is given its own id and
 // input, and the messages that it heard.
 
-import ./election
+import ./election { beats, covers, is_news, is_one_further, rank_of, rivals_of }
 import ./graph { NodeId }
 import ./message { Cell, Hops, Message, Rival, Route }
 
@@ -32,7 +32,7 @@ pub data Spread { sources: Slot, cap: Hops }
 // The routes from a region down a distance to its sources, with detours of up to `slack` hops.
 pub data Corridor { starts: Slot, to_end: Slot, slack: Hops, cap: Hops }
 
-pub data Election { candidates: Slot, spacing: Hops, seed: Int }
+pub data Election { candidates: Slot, spacing: Hops, seed: Int } where spacing >= 1
 
 // Works out a node's next message.
 pub fn update<Input: Owned, Value: Owned + Copy + Equal>(
@@ -42,7 +42,7 @@ pub fn update<Input: Owned, Value: Owned + Copy + Equal>(
   heard: [[Cell<Value>]],
 ) -> Message<Value> {
   claim result.size == pieces.size
-  claim every slot, piece in pieces { obeys(piece, input, result, heard, slot) }
+  claim every slot, piece in pieces { obeys(piece, id, input, result, heard, slot) }
 
   var own = Message<Value>()
   own.reserve(pieces.size)
@@ -62,7 +62,7 @@ fn next_cell<Input: Owned, Value: Owned + Copy + Equal>(
   own: [Cell<Value>],
   heard: [[Cell<Value>]],
 ) -> Cell<Value>? {
-  claim obeys(piece, input, own + [result else Cell {}], heard, own.size)
+  claim obeys(piece, id, input, own + [result else Cell {}], heard, own.size)
 
   slot = own.size
   match piece {
@@ -93,7 +93,7 @@ fn next_cell<Input: Owned, Value: Owned + Copy + Equal>(
     }
     :between(corridor) => Cell { reading: :inside, note: :budget(try budget(corridor, own, heard)) }
     :leaders(Election { candidates, spacing, seed }) => {
-      rank = election.rank_of(id, seed)
+      rank = rank_of(id, seed)
       election.elect(own[candidates].is_present(), rank, spacing, rivals_heard(heard, slot))
     }
   }
@@ -164,6 +164,14 @@ fn budget<Value: Owned>(corridor: Corridor, own: [Cell<Value>], heard: [[Cell<Va
 }
 
 fn rivals_heard<Value: Owned>(heard: [[Cell<Value>]], slot: Slot) -> List<Rival> {
+  claim every rival in result {
+    any theirs in heard { rivals_in(theirs, slot).has(rival) }
+  }
+
+  claim every theirs in heard {
+    every rival in rivals_in(theirs, slot) { result.has(rival) }
+  }
+
   var rivals = List<Rival>()
   for theirs in heard {
     if theirs[slot].note is :rivals(known) { rivals.extend(known) }
@@ -175,6 +183,7 @@ fn rivals_heard<Value: Owned>(heard: [[Cell<Value>]], slot: Slot) -> List<Rival>
 // Whether a message's cell for a piece keeps that piece's rule. The other pieces are only tested.
 pub spec fn obeys<Input: Owned, Value: Owned>(
   piece: Piece<Input, Value>,
+  id: NodeId,
   input: Input,
   own: [Cell<Value>],
   heard: [[Cell<Value>]],
@@ -183,6 +192,7 @@ pub spec fn obeys<Input: Owned, Value: Owned>(
   match piece {
     :marked(is_marked) => has_reading(own, slot) == is_marked(input)
     :distance(spread) => counts_from(own, heard, slot, spread)
+    :leaders(vote) => elects_from(own, heard, slot, vote, rank_of(id, vote.seed))
     else => true
   }
 }
@@ -209,6 +219,43 @@ pub spec fn counts_from<Value: Owned>(
           }
         }
     }
+}
+
+// The rule for leaders: a candidate leads unless it hears of a better leader within the spacing. A
+// leader tells of itself. Any other node tells only of leaders that it heard of, and leaves one out
+// only for another that's as near and as good.
+pub spec fn elects_from<Value: Owned>(
+  own: [Cell<Value>],
+  heard: [[Cell<Value>]],
+  slot: Int,
+  vote: Election,
+  rank: u64,
+) -> Bool {
+  is_beaten = any theirs in heard {
+    any rival in rivals_in(theirs, slot) { beats(rival, rank, vote.spacing) }
+  }
+
+  told = rivals_in(own, slot)
+  vote.candidates < slot < own.size
+    and has_reading(own, slot) == (has_reading(own, vote.candidates) and not is_beaten)
+    and if has_reading(own, slot) {
+      told == [Rival { hops: 0, rank }]
+    } else {
+      (every mine in told {
+        any theirs in heard {
+          any rival in rivals_in(theirs, slot) { is_one_further(mine, rival) }
+        }
+      })
+        and every theirs in heard {
+          every rival in rivals_in(theirs, slot) {
+            if is_news(rival, rank, vote.spacing) { covers(told, rival.hops + 1, rival.rank) }
+          }
+        }
+    }
+}
+
+pub spec fn rivals_in<Value: Owned>(message: [Cell<Value>], slot: Int) -> [Rival] {
+  if message.get(slot) is some(cell) { rivals_of(cell) } else { [] }
 }
 
 pub spec fn hops_in<Value: Owned>(message: [Cell<Value>], slot: Int) -> Int? {

@@ -88,6 +88,9 @@ pub fn Recipe.copy_nearest<Input, Value, Kind>(
 // Chooses leaders from the candidates, so that any two are at least `spacing` hops apart, and every
 // candidate is less than `spacing` hops from one. Another seed gives another such choice.
 pub fn Recipe.leaders(edit self, candidates: Region, spacing: Count, seed: Int = 0) -> Region {
+  claim @pieces[result.slot] is :leaders(vote)
+    and vote == Election { candidates: candidates.slot, spacing, seed }
+
   Region { slot: @add(:leaders(Election { candidates: @slot_of(candidates), spacing, seed })) }
 }
 
