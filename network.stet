@@ -1,10 +1,15 @@
 // Runs a recipe on a network, in rounds, while nodes and links come and go.
 
-part convergence
+part convergence, proofs/leaders
 
+import ./contest { Contest, more_hops_reach_too, rank_tells_who, winners_are_well_spaced }
+import ./election { beats, covers, is_one_further }
 import ./graph { Graph, NodeError, NodeId }
-import ./message { Cell, Message }
-import ./node { Piece, Spread, counts_from, has_reading, hops_in, number_in, obeys, update }
+import ./message { Cell, Message, Rival }
+import ./node {
+  Election, Piece, Spread, counts_from, elects_from, has_reading, hops_in, number_in, obeys,
+  rivals_in, update,
+}
 import ./progress { Progress }
 import ./recipe { Field, Number, Paint, Recipe, Region }
 
@@ -153,7 +158,9 @@ pub fn Network.step(edit self) {
 // still run those rounds, and another call carries on from there.
 pub fn Network.settle(edit self, max_rounds: Size) -> Size fails NotSettled {
   claim @is_unchanged(old self)
-  claim if succeeds { @has_exact_marks() and @has_exact_distances() }
+  claim if succeeds {
+    @has_exact_marks() and @has_exact_distances() and @has_exact_leaders()
+  }
 
   var rounds: Size = 0
   loop {
@@ -168,12 +175,15 @@ pub fn Network.settle(edit self, max_rounds: Size) -> Size fails NotSettled {
 
   @awake.clear()
   proof stillness_is_exact(self)
+  proof stillness_has_winners(self)
   rounds
 }
 
 // Whether another round would change nothing.
 pub fn Network.is_settled(self) -> Bool {
-  claim if result { @has_exact_marks() and @has_exact_distances() }
+  claim if result {
+    @has_exact_marks() and @has_exact_distances() and @has_exact_leaders()
+  }
 
   for id in @awake {
     invariant every other, node in @nodes { _rest.has(other) or @may_say(other, node.message) }
@@ -182,6 +192,7 @@ pub fn Network.is_settled(self) -> Bool {
   }
 
   proof stillness_is_exact(self)
+  proof stillness_has_winners(self)
   true
 }
 
@@ -346,6 +357,23 @@ spec fn Network.has_exact_distances(self) -> Bool {
 
 spec fn Network.is_exact(self, slot: Int, sources: [NodeId], cap: Int) -> Bool {
   every id, _ in @nodes { @graph.is_shortest(id, sources, cap, @number_at(slot, id)) }
+}
+
+// Whether each region of leaders is right, for its candidates as they now are.
+spec fn Network.has_exact_leaders(self) -> Bool {
+  every slot, piece in @recipe.pieces {
+    if piece is :leaders(vote) { @has_winners(slot, @contest_for(vote)) }
+  }
+}
+
+spec fn Network.contest_for(self, vote: Election) -> Contest {
+  Contest { graph: @graph, candidates: @members(vote.candidates), vote }
+}
+
+// Whether the leaders are just the winners of a contest, and so are well spaced.
+spec fn Network.has_winners(self, slot: Int, contest: Contest) -> Bool {
+  contest.is_well_spaced(@members(slot))
+    and every id, _ in @nodes { @is_member(slot, id) == contest.wins(id) }
 }
 
 spec fn Network.members(self, slot: Int) -> [NodeId] {
