@@ -151,6 +151,9 @@ pub fn Network.step(edit self) {
   claim every id, node in @nodes { (old self).may_say(id, node.message) }
   claim @has_exact_marks()
 
+  // A settled network stays as it is.
+  claim if (old self).is_at_rest() { identical(@nodes, old @nodes) and @is_at_rest() }
+
   @send(@next_changes())
 }
 
@@ -158,6 +161,8 @@ pub fn Network.step(edit self) {
 // still run those rounds, and another call carries on from there.
 pub fn Network.settle(edit self, max_rounds: Size) -> Size fails NotSettled {
   claim @is_unchanged(old self)
+  claim if (old self).is_at_rest() { succeeds and result == 0 and identical(@nodes, old @nodes) }
+  claim if succeeds { @is_at_rest() }
   claim if succeeds {
     @has_exact_marks() and @has_exact_distances() and @has_exact_leaders()
   }
@@ -181,6 +186,7 @@ pub fn Network.settle(edit self, max_rounds: Size) -> Size fails NotSettled {
 
 // Whether another round would change nothing.
 pub fn Network.is_settled(self) -> Bool {
+  claim result == @is_at_rest()
   claim if result {
     @has_exact_marks() and @has_exact_distances() and @has_exact_leaders()
   }
@@ -263,6 +269,7 @@ fn Network.next_message(self, id: NodeId) -> Message<Value> {
 // The next round's messages, for the nodes that have something different to say.
 fn Network.next_changes(self) -> List<Change<Value>> {
   claim @is_next(result)
+  claim result.is_empty() == @is_at_rest()
 
   var changes = List<Change<Value>>()
   for id in @awake {
@@ -281,6 +288,7 @@ fn Network.next_changes(self) -> List<Change<Value>> {
 
 fn Network.send(edit self, take changes: List<Change<Value>>) {
   proved require @is_next(changes)
+  claim if (old changes).is_empty() { identical(@nodes, old @nodes) and @awake.is_empty() }
   claim @is_unchanged(old self)
   claim every id, node in @nodes { (old self).may_say(id, node.message) }
 
@@ -337,6 +345,11 @@ spec fn Network.is_unchanged(self, before: Network<Input, Value>) -> Bool {
 
 spec fn is_pair(x: NodeId, y: NodeId, a: NodeId, b: NodeId) -> Bool {
   (x == a and y == b) or (x == b and y == a)
+}
+
+// Whether the nodes that a round would visit would only repeat their last messages.
+spec fn Network.is_at_rest(self) -> Bool {
+  every id in @awake { @next_message(id) == @nodes[id].message }
 }
 
 // Whether each marked region is just the nodes whose input passes its test.

@@ -55,7 +55,7 @@ pub fn update<Input: Owned, Value: Owned + Copy + Equal>(
 
 // `own` has this round's cells for the pieces before this one. Returns none if the node has nothing
 // to say about the piece.
-fn next_cell<Input: Owned, Value: Owned + Copy + Equal>(
+pub fn next_cell<Input: Owned, Value: Owned + Copy + Equal>(
   piece: Piece<Input, Value>,
   id: NodeId,
   input: Input,

@@ -2,7 +2,8 @@
 // whole network, and no node is told any of it.
 
 import ./graph { Graph, NodeId }
-import ./node { Piece, Slot }
+import ./message { Cell }
+import ./node { Piece, Slot, next_cell }
 import ./recipe { Field }
 
 // A report on one moment. What it calls settled stays as it is until the network is changed.
@@ -61,6 +62,21 @@ fn operands<Input: Owned, Value: Owned>(piece: Piece<Input, Value>) -> List<Slot
     :copy_nearest(original, spread) => [original, spread.sources]
     :between(corridor) => [corridor.starts, corridor.to_end]
     :leaders(election) => [election.candidates]
+  }
+}
+
+// A piece reads no field of its node but its operands.
+pub proof fn reads_only_operands<Input: Owned, Value: Owned + Copy + Equal>(
+  piece: Piece<Input, Value>,
+  id: NodeId,
+  input: Input,
+  a: List<Cell<Value>>,
+  b: List<Cell<Value>>,
+  heard: [[Cell<Value>]],
+) {
+  require a.size == b.size, every slot in operands(piece) { identical(a.get(slot), b.get(slot)) }
+  claim if next_cell(piece, id, input, a, heard) returns one {
+    if next_cell(piece, id, input, b, heard) returns other { identical(one, other) }
   }
 }
 
