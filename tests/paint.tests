@@ -77,3 +77,23 @@ test "a field that was added after the network was made is a mistake" {
   expect tasks.isolated(() => lights.number(late, 0)) fails tasks.StopReport { .. }
   expect tasks.isolated(() => lights.progress().is_settled(late)) fails tasks.StopReport { .. }
 }
+
+test "a cap, width, spacing or count that makes no sense is a mistake, and so are no stripes" {
+  mistake = each(0..5)
+  sim.allow_panics(1)
+  expect tasks.isolated(() => misuse(mistake, 0)) fails tasks.StopReport { .. }
+  misuse(mistake, 1)
+}
+
+// Each call is right if `least` is 1.
+fn misuse(mistake: Int, least: Int) {
+  var recipe = Letters.new()
+  all = recipe.everywhere()
+  match mistake {
+    0 => _ = recipe.distance(all, least - 1)
+    1 => _ = recipe.leaders(all, least)
+    2 => _ = recipe.zones(all, all, least, 9)
+    3 => _ = recipe.stripes(recipe.own_id(), least, ['o'])
+    else => _ = recipe.stripes(recipe.own_id(), 1, List.filled(least, 'o'))
+  }
+}
