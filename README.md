@@ -92,7 +92,7 @@ give each leader a territory in its own color, write
 These hold on a network of any shape, after any history of changes and rounds.
 - If the network is left alone and a distance's region of sources holds still, then after `cap + 1`
   rounds each node has the exact shortest hop count, or none if no source is within the cap. So a
-  node that's cut off from every source reports none (convergence.stet).
+  node that's cut off from every source reports none (proofs/distances.stet).
 - Whenever `settle` returns or the network's `is_settled` is true, every distance is exact in that
   way, for its region as it then is.
 - After a round, a node's distance is fixed by whether it's a source and by its neighbors' last

@@ -1,6 +1,6 @@
 // Runs a recipe on a network, in rounds, while nodes and links come and go.
 
-part convergence, proofs/leaders
+part proofs/distances, proofs/leaders
 
 import ./contest { Contest, more_hops_reach_too, rank_tells_who, winners_are_well_spaced }
 import ./election { beats, covers, is_one_further }
