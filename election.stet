@@ -92,6 +92,8 @@ pub proof fn ranks_differ(a: NodeId, b: NodeId, seed: Int) {
   claim (rank_of(a, seed) == rank_of(b, seed)) == (a == b)
 
   spec offset = scramble(u64.wrap(seed))
+
+  // Each rank gives back its own id.
   scrambling_is_undone(offset +% u64.wrap(a))
   scrambling_is_undone(offset +% u64.wrap(b))
 }

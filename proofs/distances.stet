@@ -22,8 +22,6 @@ internal fn Network.outlast_cap(
 
   spec var is_steady = true
   for round in 0..spread.cap + 1 {
-    invariant @is_unchanged(old self)
-    invariant if (old self).marks(spread.sources, sources) { is_steady }
     invariant if is_steady { @is_right_below(distance.slot, sources, round) }
     invariant if is_steady and round > spread.cap { @is_exact(distance.slot, sources, spread.cap) }
 

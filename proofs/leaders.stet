@@ -27,8 +27,6 @@ internal fn Network.outlast_election(
   spec contest = Contest { graph: @graph, candidates, vote }
   spec var is_steady = true
   for round in 0..rounds {
-    invariant @is_unchanged(old self)
-    invariant if (old self).marks(vote.candidates, candidates) { is_steady }
     invariant if is_steady { @is_right_after(leaders.slot, contest, round) }
 
     spec before = self
@@ -214,7 +212,6 @@ proof fn decides_rightly<Input: Owned, Value: Owned + Copy + Equal>(
     } by {
       turns_are_in_order(contest, rival.rank, id)
       prove before.tells_the_truth(slot, contest, rounds, other)
-      prove is_true(contest, other, rival)
       prove every winner, _ in contest.graph.neighbors {
         if contest.graph.reaches(other, [winner], rival.hops) { contest.are_close(id, winner) }
       } by {
@@ -233,7 +230,6 @@ proof fn decides_rightly<Input: Owned, Value: Owned + Copy + Equal>(
         if contest.graph.reaches(other, [winner], spacing - 2) { is_beaten }
       } by {
         prove before.knows_the_winners(slot, contest, rounds, other)
-        prove is_due(contest, rounds, other, winner, spacing - 2)
         prove covers(before.rivals_at(slot, other), spacing - 2, contest.rank(winner))
       }
     }
@@ -350,6 +346,7 @@ proof fn all_have_had_a_turn<Input: Owned, Value: Owned + Copy + Equal>(
   require rounds > contest.vote.spacing * contest.graph.neighbors.size
   claim network.has_winners(slot, contest)
 
+  // Even the worst rank's turn has started.
   prove every id, _ in network.nodes { network.is_member(slot, id) == contest.wins(id) } by {
     turns_are_in_order(contest, contest.rank(id), id)
   }

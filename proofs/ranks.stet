@@ -21,6 +21,8 @@ proof fn scrambling_is_undone(bits: u64) {
   spec first = bits +% 0x9e37_79b9_7f4a_7c15
   spec second = (first ^ (first >> 30)) *% 0xbf58_476d_1ce4_e5b9
   spec third = (second ^ (second >> 27)) *% 0x94d0_49bb_1331_11eb
+
+  // There's a step here for each shift and each product in `scramble`.
   shifts_are_undone(first)
   shifts_are_undone(second)
   shifts_are_undone(third)
@@ -45,11 +47,4 @@ proof fn products_are_undone(bits: u64) {
 proof fn product_is_undone(bits: u64, factor: u64, inverse: u64) {
   require Int(factor) * Int(inverse) % (1 << 64) == 1
   claim (bits *% factor) *% inverse == bits
-
-  spec whole = 1 << 64
-  spec carried = Int(bits) * Int(factor) / whole
-  spec laps = Int(factor) * Int(inverse) / whole
-  prove Int(bits *% factor) == Int(bits) * Int(factor) - carried * whole
-  prove Int(bits *% factor) * Int(inverse)
-    == Int(bits) + (Int(bits) * laps - carried * Int(inverse)) * whole
 }
