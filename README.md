@@ -83,32 +83,64 @@ give each leader a territory in its own color, write
 - A field can flicker while it heals. If that matters, show a node's old value until it's final.
 - Use a field only with the recipe that made it. One from another recipe panics if this one has too
   few pieces, and otherwise reads the wrong piece.
-- Values are compared with `==` to see whether they changed, so a NaN can keep a network unsettled.
+- Values are compared with `==` to see whether they changed, so a NaN can keep a network unsettled,
+  and a change from 0.0 to -0.0 isn't passed on.
 - A round visits only the nodes that have news. In bench/main.stet, a wall of 10,000 tiles grows its
   pattern in about 0.2 s (200 rounds). One of 100,000 takes 2.5 s (630 rounds), and 22 s to forget
   a lost source whose cap is 632.
 
 ## What's proved
-These hold on a network of any shape, after any history of changes and rounds.
-- If the network is left alone and a distance's region of sources holds still, then after `cap + 1`
-  rounds each node has the exact shortest hop count, or none if no source is within the cap. So a
-  node that's cut off from every source reports none (proofs/distances.stet).
-- Whenever `settle` returns or the network's `is_settled` is true, every distance is exact in that
-  way, for its region as it then is.
+These hold on a network of any shape, with any ids, after any history of changes and rounds.
+
+**Sources.** After any round, a `marked` region is just the nodes whose input passes its test.
+
+**Distances** (proofs/distances.stet)
+- If the network is left alone for `cap + 1` rounds, a distance from a `marked` region is the exact
+  shortest hop count at each node, or none if no source is within the cap. So a node that's cut off
+  from every source reports none.
+- The same goes for any other region of sources that holds still for those rounds.
 - After a round, a node's distance is fixed by whether it's a source and by its neighbors' last
   messages, even if the round skipped it.
-- Links go both ways, between nodes that exist. A change is refused just when it names a missing
-  node or adds one twice, and then it changes nothing.
 
-The proofs are checked for the types and functions that the demo and the benchmark use, and for
+**Leaders** (contest.stet, proofs/leaders.stet)
+- If the network is left alone, and the candidates are `marked` or otherwise hold still, the right
+  nodes lead in every round after the first `spacing` × the number of nodes. That's a worst case.
+- The right leaders are candidates, no two are nearer than the spacing, and every candidate is less
+  than the spacing from one.
+- They're fixed by the candidates, the links, the ids, the spacing and the seed, so damage leaves no
+  trace in who leads. No two ids tie for a place.
+
+**Settling**
+- Whenever `settle` returns or the network's `is_settled` is true, every `marked` region, distance
+  and choice of leaders is right in those ways, for its sources or candidates as they then are.
+- From then on, rounds change no field at any node, until you change the network.
+- The list of fields that `progress` follows for a piece has every one that it reads at its own
+  node.
+
+**Changes**
+- `add`, `remove`, `link`, `unlink` and `set_input` change the nodes, links and inputs that they
+  name, and no others. Rounds change none. Links go both ways, between nodes that exist.
+- A change is refused just when it names a missing node or adds one twice, and then it changes
+  nothing.
+
+The proofs are about the code that runs, from `marked`, `distance` and `leaders` to `is_in` and
+`number`. They're checked for the types and functions that the demo and the benchmark use, and for
 calls that don't panic.
 
 ## What's only tested
-Everything else, mostly on random networks with random damage, against a model that sees the whole
-network: that changes build the network you asked for, which nodes are in a region, what each of the
-other pieces settles to, and that they do settle. The tests also check that leaders keep their
-spacing, that a healed network matches a new one of the same shape, that news of any piece moves at
-most one hop in a round, and that what `progress` calls final never changes.
+- What all the other pieces settle to, and that damage leaves no trace in them. That includes
+  `near`, `between` and `zones`, though they're built on distances, and so whether a region that
+  isn't `marked` or a choice of leaders ever holds still.
+- That the whole network comes to rest, so that `settle` returns. Even for leaders, the proof says
+  who leads, and not that their messages stop changing.
+- That what `progress` calls final never changes while the rest of the network is settling.
+- That news of any piece moves at most one hop in a round, and that skipping quiet nodes can't be
+  seen in any piece.
+- What `value`, `ids` and `neighbors` return.
 
-A negative cap, a width or spacing below 1, and stripes with no values are checked at run time, and
-panic.
+The tests compose recipes at random, run them on networks of 24 nodes with random damage, and
+compare them with a model that sees the whole network. A few fixed recipes also run on 100 to 1,600
+nodes, with long distances, busy junctions and ids of any size.
+
+## What's checked at run time
+A negative cap, a width, spacing or count below 1, and stripes with no values all panic.
