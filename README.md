@@ -129,8 +129,8 @@ calls that don't panic.
 
 ## What's only tested
 - What all the other pieces settle to, and that damage leaves no trace in them. That includes
-  `near`, `between` and `zones`, though they're built on distances, and so whether a region that
-  isn't `marked` or a choice of leaders ever holds still.
+  `near`, `between` and `zones`, though they're built on distances. So if one of those pieces gives
+  the sources or the candidates, it's only tested that they come to hold still.
 - That the whole network comes to rest, so that `settle` returns. Even for leaders, the proof says
   who leads, and not that their messages stop changing.
 - That what `progress` calls final never changes while the rest of the network is settling.

@@ -35,7 +35,7 @@ pub type Network<Input: Owned, Value: Owned + Copy + Equal> {
     identical((@recipe, @look, @blank), old (@recipe, @look, @blank))
   }
 
-  // Skipping a node never leaves its message out of date.
+  // Skipping a node never leaves a marked region, a distance or an election out of date.
   claim every id, node in @nodes {
     @awake.has(id)
       or follows(
@@ -412,7 +412,7 @@ spec fn Network.may_say(self, id: NodeId, message: [Cell<Value>]) -> Bool {
     and follows(@recipe.pieces, id, node.input, message, heard_from(linked, @nodes))
 }
 
-// Whether a message keeps each piece's rule, given the node's input and what it heard.
+// Whether a message keeps the rules in `obeys`, given the node's input and what it heard.
 spec fn follows<Input: Owned, Value: Owned>(
   pieces: [Piece<Input, Value>],
   id: NodeId,
