@@ -1,5 +1,6 @@
 // Values that hold floats, for which `==` doesn't say whether anything has changed.
 import patterns { Network, Paint, Recipe }
+import random
 
 const nan = 0.0 / 0.0
 
@@ -43,4 +44,102 @@ test "there's no border between two NaNs, or between two zeros" {
   edge = recipe.border(look)
   lights = strip(recipe, look, [nan, nan, nan, 0.0, -0.0, 0.0])
   expect lights.ids().filter(id => lights.is_in(edge, id)) == [2, 3]
+}
+
+type Lux = distinct F64
+data Color { name: Text, hue: F64, level: F64 }
+
+// The places where a user's value may keep its floats.
+type Glow =
+  | plain(F64, F32)
+  | color(Color)
+  | tuple((F64, F64))
+  | array([F64; 2])
+  | list(List<F64>)
+  | maybe(F64?)
+  | lux(Lux)
+  | frozen(Frozen<F64>)
+
+const shapes = 8
+const odd_floats: List<F64> = [nan, 0.0, -0.0, 1.0]
+
+fn random_glow(shape: Int, edit rng: random.Rng) -> Glow {
+  a = odd_floats[rng.below(odd_floats.size)]
+  b = odd_floats[rng.below(odd_floats.size)]
+  match shape {
+    0 => :plain(a, F32(b))
+    1 => :color(Color { name: "{rng.below(2)}", hue: a, level: b })
+    2 => :tuple((a, b))
+    3 => :array([a, b])
+    4 => :list(copy [a, b][..rng.below(3)])
+    5 => :maybe(if b == 1.0 { none } else { a })
+    6 => :lux(Lux(a))
+    else => :frozen(Frozen.of(a))
+  }
+}
+
+// Two glows are spelled alike just if no program could tell them apart.
+fn spelled(glow: Glow) -> Text {
+  match glow {
+    :plain(a, b) => "plain {a.bits()} {b.bits()}"
+    :color(color) => "color {color.name} {color.hue.bits()} {color.level.bits()}"
+    :tuple((a, b)) => "tuple {a.bits()} {b.bits()}"
+    :array(floats) => "array {floats.map(a => a.bits())}"
+    :list(floats) => "list {floats.map(a => a.bits())}"
+    :maybe(a) => if a is some(float) { "some {float.bits()}" } else { "none" }
+    :lux(a) => "lux {F64(a).bits()}"
+    :frozen(a) => "frozen {a.bits()}"
+  }
+}
+
+data Lamp { is_source: Bool, glow: Glow }
+
+fn is_source(lamp: Lamp) -> Bool { lamp.is_source }
+fn own_glow(lamp: Lamp) -> Glow { lamp.glow }
+fn own_spelling(lamp: Lamp) -> Text { spelled(lamp.glow) }
+
+// Each lamp in a ring shows a source's value if one is near, and otherwise its own.
+fn ring<Value: Owned + Copy + Equal>(
+  lamps: [Lamp],
+  take paint: fn(Lamp) -> Value,
+) -> (Network<Lamp, Value>, Paint) {
+  blank = paint(lamps[0])
+  var recipe = Recipe<Lamp, Value>.new()
+  own = recipe.painted(paint)
+  look = recipe.overlay(recipe.copy_nearest(own, recipe.marked(is_source), cap: 2), own)
+  var network = Network.new(recipe, look, blank)
+  for id, lamp in lamps { network.add(id, lamp) }
+  for id in 0..lamps.size { network.link(id, (id + 1) % lamps.size) }
+  (network, look)
+}
+
+// A lamp mostly keeps to one shape, so that its next glow differs in a single float, or not at all.
+fn random_lamp(shape: Int, edit rng: random.Rng) -> Lamp {
+  its_shape = if rng.below(8) == 0 { rng.below(shapes) } else { shape }
+  Lamp { is_source: rng.below(4) == 0, glow: random_glow(its_shape, edit rng) }
+}
+
+test "values with floats spread and settle just as their spellings do" (seed: u32) {
+  var rng = random.new(seed)
+  for shape in 0..shapes {
+    lamps = List.filled_by(8, _ => random_lamp(shape, edit rng))
+    var (glows, glow_look) = ring(lamps, own_glow)
+    var (texts, text_look) = ring(lamps, own_spelling)
+    for _ in 0..30 {
+      if rng.below(3) == 0 {
+        (id, lamp) = (rng.below(lamps.size), random_lamp(shape, edit rng))
+        glows.set_input(id, lamp)
+        texts.set_input(id, lamp)
+      }
+
+      expect glows.is_settled() == texts.is_settled()
+      expect glows.progress().changing(glow_look) == texts.progress().changing(text_look)
+      expect glows.progress().settling(glow_look) == texts.progress().settling(text_look)
+      glows.step()
+      texts.step()
+      for id in texts.ids() { expect spelled(glows.value(id)) == texts.value(id) }
+    }
+
+    expect glows.settle(99) == texts.settle(99)
+  }
 }
