@@ -23,5 +23,6 @@
 - Which candidates lead depends only on the ids, the links and the seed. So a new node may displace
   a leader, and a node that returns brings back the old pattern.
 - A route in `between` may double back, so slack also widens the region behind its landmarks.
+- `border` sees no difference between two NaNs, or between 0.0 and -0.0.
 - `stripes` carries on evenly through negative numbers.
 - A `settle` that fails keeps the rounds that it ran.

@@ -83,8 +83,11 @@ give each leader a territory in its own color, write
 - A field can flicker while it heals. If that matters, show a node's old value until it's final.
 - Use a field only with the recipe that made it. One from another recipe panics if this one has too
   few pieces, and otherwise reads the wrong piece.
-- Values are compared with `==` to see whether they changed, so a NaN can keep a network unsettled,
-  and a change from 0.0 to -0.0 isn't passed on.
+- A value can be of any type that has `==`. Its floats are compared by their bits to see whether it
+  changed, so a NaN settles like any other. But a Map, a Set, a Deque or a record with private fields
+  is compared by `==`, and a NaN in one can keep a network unsettled. Declare such a record as
+  `data`, or write `Color is patterns.Same { may read }`. Code that's generic in a network's value
+  asks for `Owned + Copy + Same`.
 - A round visits only the nodes that have news. In bench/main.stet, a wall of 10,000 tiles grows its
   pattern in about 0.2 s (200 rounds). One of 100,000 takes 2.5 s (630 rounds), and 22 s to forget
   a lost source whose cap is 632.

@@ -1,6 +1,7 @@
 // What a node tells its neighbors in each round.
 
 import ./graph { NodeId }
+import ./same { Same }
 
 // A count of links.
 pub type Hops = Size
@@ -38,4 +39,31 @@ pub fn Cell.value<Value: Owned + Copy>(self) -> Value? {
 
 pub fn Cell.hops(self) -> Hops? {
   if @note is :hops(hops) { hops } else { none }
+}
+
+// Whether a cell has nothing new to say.
+pub fn Cell.repeats<Value: Owned + Same>(self, last: Cell<Value>) -> Bool {
+  @note == last.note and @reading.repeats(last.reading)
+}
+
+fn Reading.repeats<Value: Owned + Same>(self, last: Reading<Value>) -> Bool {
+  if self is :value(now) and last is :value(before) { now.is_same(before) } else { self == last }
+}
+
+// Whether there's a border between two readings. There's none between NaNs, or from 0.0 to -0.0.
+pub fn Reading.contrasts_with<Value: Owned + Same>(self, other: Reading<Value>) -> Bool {
+  self != other and not @repeats(other)
+}
+
+// Whether a message has nothing new to say.
+pub fn repeats<Value: Owned + Same>(message: [Cell<Value>], last: [Cell<Value>]) -> Bool {
+  claim result
+    == (message.size == last.size and every slot, cell in message { cell.repeats(last[slot]) })
+
+  if message.size != last.size { return false }
+  for slot, cell in message {
+    if not cell.repeats(last[slot]) { return false }
+  }
+
+  true
 }

@@ -5,18 +5,19 @@ part proofs/distances, proofs/leaders
 import ./contest { Contest, more_hops_reach_too, rank_tells_who, winners_are_well_spaced }
 import ./election { beats, covers, is_one_further }
 import ./graph { Graph, NodeError, NodeId }
-import ./message { Cell, Message, Rival }
+import ./message { Cell, Message, Rival, repeats }
 import ./node {
   Election, Piece, Spread, counts_from, elects_from, has_reading, hops_in, number_in, obeys,
   rivals_in, update,
 }
 import ./progress { Progress }
 import ./recipe { Field, Number, Paint, Recipe, Region }
+import ./same { Same }
 
 type Node<Input: Owned, Value: Owned> { input: Input, message: Message<Value> }
 type Change<Value: Owned> { id: NodeId, message: Message<Value> }
 
-pub type Network<Input: Owned, Value: Owned + Copy + Equal> {
+pub type Network<Input: Owned, Value: Owned + Copy + Same> {
   recipe: Recipe<Input, Value>,
   look: Paint,
   blank: Value,
@@ -194,7 +195,7 @@ pub fn Network.is_settled(self) -> Bool {
   for id in @awake {
     invariant every other, node in @nodes { _rest.has(other) or @may_say(other, node.message) }
 
-    if @next_message(id) != @nodes[id].message { return false }
+    if not repeats(@next_message(id), @nodes[id].message) { return false }
   }
 
   proof stillness_is_exact(self)
@@ -207,7 +208,7 @@ pub fn Network.progress(self) -> Progress {
   var changing = List.filled(@recipe.pieces.size, Set<NodeId>())
   for change in @next_changes() {
     for slot, cell in @nodes[change.id].message {
-      if change.message[slot] != cell { changing[slot].add(change.id) }
+      if not change.message[slot].repeats(cell) { changing[slot].add(change.id) }
     }
   }
 
@@ -280,7 +281,7 @@ fn Network.next_changes(self) -> List<Change<Value>> {
     }
 
     message = @next_message(id)
-    if message != @nodes[id].message { changes.push(Change { id, message }) }
+    if not repeats(message, @nodes[id].message) { changes.push(Change { id, message }) }
   }
 
   changes
@@ -349,7 +350,7 @@ spec fn is_pair(x: NodeId, y: NodeId, a: NodeId, b: NodeId) -> Bool {
 
 // Whether the nodes that a round would visit would only repeat their last messages.
 spec fn Network.is_at_rest(self) -> Bool {
-  every id in @awake { @next_message(id) == @nodes[id].message }
+  every id in @awake { repeats(@next_message(id), @nodes[id].message) }
 }
 
 // Whether each marked region is just the nodes whose input passes its test.

@@ -4,6 +4,7 @@
 import ./election { beats, covers, is_news, is_one_further, rank_of, rivals_of }
 import ./graph { NodeId }
 import ./message { Cell, Hops, Message, Rival, Route }
+import ./same { Same }
 
 // A piece's position in its recipe, and so its cell's position in a message.
 pub type Slot = Size
@@ -35,7 +36,7 @@ pub data Corridor { starts: Slot, to_end: Slot, slack: Hops, cap: Hops }
 pub data Election { candidates: Slot, spacing: Hops, seed: Int } where spacing >= 1
 
 // Works out a node's next message.
-pub fn update<Input: Owned, Value: Owned + Copy + Equal>(
+pub fn update<Input: Owned, Value: Owned + Copy + Same>(
   pieces: [Piece<Input, Value>],
   id: NodeId,
   input: Input,
@@ -55,7 +56,7 @@ pub fn update<Input: Owned, Value: Owned + Copy + Equal>(
 
 // `own` has this round's cells for the pieces before this one. Returns none if the node has nothing
 // to say about the piece.
-pub fn next_cell<Input: Owned, Value: Owned + Copy + Equal>(
+pub fn next_cell<Input: Owned, Value: Owned + Copy + Same>(
   piece: Piece<Input, Value>,
   id: NodeId,
   input: Input,
@@ -79,7 +80,7 @@ pub fn next_cell<Input: Owned, Value: Owned + Copy + Equal>(
       Cell { reading: own[if own[region].is_present() { inside } else { outside }].reading }
     }
     :border(field) => {
-      differs = heard.any(theirs => theirs[field].reading != own[field].reading)
+      differs = heard.any(theirs => theirs[field].reading.contrasts_with(own[field].reading))
       region_cell(own[field].is_present() and differs)
     }
     :distance(Spread { sources, cap }) => {

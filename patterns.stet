@@ -9,6 +9,7 @@ import ./message
 import ./network
 import ./progress
 import ./recipe
+import ./same
 
 pub type Recipe<Input: Owned, Value: Owned + Copy + Equal> = recipe.Recipe<Input, Value>
 pub type Region = recipe.Region
@@ -23,7 +24,10 @@ pub type RegionKind = recipe.RegionKind
 pub type NumberKind = recipe.NumberKind
 pub type PaintKind = recipe.PaintKind
 
-pub type Network<Input: Owned, Value: Owned + Copy + Equal> = network.Network<Input, Value>
+// How a network tells that a value has changed. Any type that has `==` meets it.
+pub trait Same = same.Same
+
+pub type Network<Input: Owned, Value: Owned + Copy + Same> = network.Network<Input, Value>
 pub type NodeId = graph.NodeId
 pub type NodeError = graph.NodeError
 pub type NotSettled = network.NotSettled

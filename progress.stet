@@ -5,6 +5,7 @@ import ./graph { Graph, NodeId }
 import ./message { Cell }
 import ./node { Piece, Slot, next_cell }
 import ./recipe { Field }
+import ./same { Same }
 
 // A report on one moment. What it calls settled stays as it is until the network is changed.
 pub type Progress { pieces: List<Activity> }
@@ -66,7 +67,7 @@ fn operands<Input: Owned, Value: Owned>(piece: Piece<Input, Value>) -> List<Slot
 }
 
 // A piece reads no field of its node but its operands.
-pub proof fn reads_only_operands<Input: Owned, Value: Owned + Copy + Equal>(
+pub proof fn reads_only_operands<Input: Owned, Value: Owned + Copy + Same>(
   piece: Piece<Input, Value>,
   id: NodeId,
   input: Input,

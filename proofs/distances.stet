@@ -64,7 +64,7 @@ spec fn Network.says_within(self, slot: Int, id: NodeId, hops: Int) -> Bool {
 }
 
 // Whether `after` could be the result of one round, as far as one distance goes.
-spec fn is_round<Input: Owned, Value: Owned + Copy + Equal>(
+spec fn is_round<Input: Owned, Value: Owned + Copy + Same>(
   before: Network<Input, Value>,
   after: Network<Input, Value>,
   slot: Int,
@@ -75,7 +75,7 @@ spec fn is_round<Input: Owned, Value: Owned + Copy + Equal>(
   }
 }
 
-proof fn rule_for_slot<Input: Owned, Value: Owned + Copy + Equal>(
+proof fn rule_for_slot<Input: Owned, Value: Owned + Copy + Same>(
   before: Network<Input, Value>,
   after: Network<Input, Value>,
   slot: Int,
@@ -87,7 +87,7 @@ proof fn rule_for_slot<Input: Owned, Value: Owned + Copy + Equal>(
   claim is_round(before, after, slot, spread)
 }
 
-proof fn one_hop_further<Input: Owned, Value: Owned + Copy + Equal>(
+proof fn one_hop_further<Input: Owned, Value: Owned + Copy + Same>(
   before: Network<Input, Value>,
   after: Network<Input, Value>,
   slot: Int,
@@ -109,7 +109,7 @@ proof fn one_hop_further<Input: Owned, Value: Owned + Copy + Equal>(
   }
 }
 
-proof fn one_node<Input: Owned, Value: Owned + Copy + Equal>(
+proof fn one_node<Input: Owned, Value: Owned + Copy + Same>(
   before: Network<Input, Value>,
   after: Network<Input, Value>,
   slot: Int,
@@ -129,7 +129,7 @@ proof fn one_node<Input: Owned, Value: Owned + Copy + Equal>(
 }
 
 // A network that a round wouldn't change has, in effect, run for as many rounds as are needed.
-proof fn stillness_is_exact<Input: Owned, Value: Owned + Copy + Equal>(
+proof fn stillness_is_exact<Input: Owned, Value: Owned + Copy + Same>(
   network: Network<Input, Value>,
 ) {
   require every id, node in network.nodes { network.may_say(id, node.message) }
@@ -146,7 +146,7 @@ proof fn stillness_is_exact<Input: Owned, Value: Owned + Copy + Equal>(
   }
 }
 
-proof fn still_up_to<Input: Owned, Value: Owned + Copy + Equal>(
+proof fn still_up_to<Input: Owned, Value: Owned + Copy + Same>(
   network: Network<Input, Value>,
   slot: Int,
   spread: Spread,

@@ -122,7 +122,7 @@ spec fn Network.rivals_at(self, slot: Int, id: NodeId) -> [Rival] {
 }
 
 // Whether `after` could be the result of one round, as far as one election goes.
-spec fn is_vote<Input: Owned, Value: Owned + Copy + Equal>(
+spec fn is_vote<Input: Owned, Value: Owned + Copy + Same>(
   before: Network<Input, Value>,
   after: Network<Input, Value>,
   slot: Int,
@@ -142,7 +142,7 @@ spec fn is_vote<Input: Owned, Value: Owned + Copy + Equal>(
     }
 }
 
-proof fn vote_for_slot<Input: Owned, Value: Owned + Copy + Equal>(
+proof fn vote_for_slot<Input: Owned, Value: Owned + Copy + Same>(
   before: Network<Input, Value>,
   after: Network<Input, Value>,
   slot: Int,
@@ -155,7 +155,7 @@ proof fn vote_for_slot<Input: Owned, Value: Owned + Copy + Equal>(
   claim is_vote(before, after, slot, contest)
 }
 
-proof fn one_round_later<Input: Owned, Value: Owned + Copy + Equal>(
+proof fn one_round_later<Input: Owned, Value: Owned + Copy + Same>(
   before: Network<Input, Value>,
   after: Network<Input, Value>,
   slot: Int,
@@ -176,7 +176,7 @@ proof fn one_round_later<Input: Owned, Value: Owned + Copy + Equal>(
   }
 }
 
-proof fn decides_rightly<Input: Owned, Value: Owned + Copy + Equal>(
+proof fn decides_rightly<Input: Owned, Value: Owned + Copy + Same>(
   before: Network<Input, Value>,
   after: Network<Input, Value>,
   slot: Int,
@@ -236,7 +236,7 @@ proof fn decides_rightly<Input: Owned, Value: Owned + Copy + Equal>(
   }
 }
 
-proof fn passes_on_truth<Input: Owned, Value: Owned + Copy + Equal>(
+proof fn passes_on_truth<Input: Owned, Value: Owned + Copy + Same>(
   before: Network<Input, Value>,
   after: Network<Input, Value>,
   slot: Int,
@@ -276,7 +276,7 @@ proof fn passes_on_truth<Input: Owned, Value: Owned + Copy + Equal>(
   }
 }
 
-proof fn learns_of_winners<Input: Owned, Value: Owned + Copy + Equal>(
+proof fn learns_of_winners<Input: Owned, Value: Owned + Copy + Same>(
   before: Network<Input, Value>,
   after: Network<Input, Value>,
   slot: Int,
@@ -336,7 +336,7 @@ proof fn learns_of_winners<Input: Owned, Value: Owned + Copy + Equal>(
   }
 }
 
-proof fn all_have_had_a_turn<Input: Owned, Value: Owned + Copy + Equal>(
+proof fn all_have_had_a_turn<Input: Owned, Value: Owned + Copy + Same>(
   network: Network<Input, Value>,
   slot: Int,
   contest: Contest,
@@ -355,7 +355,7 @@ proof fn all_have_had_a_turn<Input: Owned, Value: Owned + Copy + Equal>(
 }
 
 // A network that a round wouldn't change has, in effect, run for as many rounds as are needed.
-proof fn stillness_has_winners<Input: Owned, Value: Owned + Copy + Equal>(
+proof fn stillness_has_winners<Input: Owned, Value: Owned + Copy + Same>(
   network: Network<Input, Value>,
 ) {
   require every id, node in network.nodes { network.may_say(id, node.message) }
@@ -374,7 +374,7 @@ proof fn stillness_has_winners<Input: Owned, Value: Owned + Copy + Equal>(
   }
 }
 
-proof fn still_for<Input: Owned, Value: Owned + Copy + Equal>(
+proof fn still_for<Input: Owned, Value: Owned + Copy + Same>(
   network: Network<Input, Value>,
   slot: Int,
   contest: Contest,

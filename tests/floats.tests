@@ -1,5 +1,5 @@
 // Values that hold floats, for which `==` doesn't say whether anything has changed.
-import patterns { Network, Paint, Recipe }
+import patterns { Network, Paint, Recipe, Same }
 import random
 
 const nan = 0.0 / 0.0
@@ -48,6 +48,9 @@ test "there's no border between two NaNs, or between two zeros" {
 
 type Lux = distinct F64
 data Color { name: Text, hue: F64, level: F64 }
+type Dimmer { level: F64 }
+
+Dimmer is Same { may read }
 
 // The places where a user's value may keep its floats.
 type Glow =
@@ -58,9 +61,10 @@ type Glow =
   | list(List<F64>)
   | maybe(F64?)
   | lux(Lux)
+  | dimmer(Dimmer)
   | frozen(Frozen<F64>)
 
-const shapes = 8
+const shapes = 9
 const odd_floats: List<F64> = [nan, 0.0, -0.0, 1.0]
 
 fn random_glow(shape: Int, edit rng: random.Rng) -> Glow {
@@ -74,6 +78,7 @@ fn random_glow(shape: Int, edit rng: random.Rng) -> Glow {
     4 => :list(copy [a, b][..rng.below(3)])
     5 => :maybe(if b == 1.0 { none } else { a })
     6 => :lux(Lux(a))
+    7 => :dimmer(Dimmer { level: a })
     else => :frozen(Frozen.of(a))
   }
 }
@@ -88,6 +93,7 @@ fn spelled(glow: Glow) -> Text {
     :list(floats) => "list {floats.map(a => a.bits())}"
     :maybe(a) => if a is some(float) { "some {float.bits()}" } else { "none" }
     :lux(a) => "lux {F64(a).bits()}"
+    :dimmer(dimmer) => "dimmer {dimmer.level.bits()}"
     :frozen(a) => "frozen {a.bits()}"
   }
 }
@@ -99,7 +105,7 @@ fn own_glow(lamp: Lamp) -> Glow { lamp.glow }
 fn own_spelling(lamp: Lamp) -> Text { spelled(lamp.glow) }
 
 // Each lamp in a ring shows a source's value if one is near, and otherwise its own.
-fn ring<Value: Owned + Copy + Equal>(
+fn ring<Value: Owned + Copy + Same>(
   lamps: [Lamp],
   take paint: fn(Lamp) -> Value,
 ) -> (Network<Lamp, Value>, Paint) {
@@ -142,4 +148,18 @@ test "values with floats spread and settle just as their spellings do" (seed: u3
 
     expect glows.settle(99) == texts.settle(99)
   }
+}
+
+type Shades { levels: Set<Int> }
+
+fn shades_of(lamp: Lamp) -> Shades {
+  Shades { levels: Set.of([if lamp.is_source { 1 } else { 0 }]) }
+}
+
+test "a value that hides its parts is compared by its own ==" {
+  dark = Lamp { is_source: false, glow: :maybe(none) }
+  var (lights, _) = ring([dark, dark, dark], shades_of)
+  expect lights.settle(99) == 1
+  lights.set_input(0, Lamp { ..dark, is_source: true })
+  expect lights.settle(99) == 2 and lights.value(2).levels.has(1)
 }

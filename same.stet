@@ -1,0 +1,73 @@
+// Tells whether a user's value has changed. `==` can't: it says that a NaN differs from itself, and
+// that 0.0 is -0.0.
+
+import type_parts { Array }
+
+// Any type that has `==` meets this. Floats are compared by their bits, wherever they can be seen.
+// A record with private fields can let them be seen, with the line `Color is Same { may read }`.
+pub trait Same: Equal reads { is_same(self, other: Self) -> Bool uses nothing }
+
+F64 is Same {
+  fn is_same(self, other: Self) -> Bool { @bits() == other.bits() }
+}
+
+F32 is Same {
+  fn is_same(self, other: Self) -> Bool { @bits() == other.bits() }
+}
+
+List<T: Same> is Same {
+  fn is_same(self, other: Self) -> Bool { are_same(self, other) }
+}
+
+Array<T: Same, n> is Same {
+  fn is_same(self, other: Self) -> Bool { are_same(self, other) }
+}
+
+fn are_same<T: Same>(a: [T], b: [T]) -> Bool {
+  if a.size != b.size { return false }
+  for at, item in a {
+    if not item.is_same(b[at]) { return false }
+  }
+
+  true
+}
+
+every record of Same is Same {
+  fn is_same(self, other: Self) -> Bool {
+    for part in Self {
+      if not self[part].is_same(other[part]) { return false }
+    }
+
+    true
+  }
+}
+
+every variant of Same is Same {
+  fn is_same(self, other: Self) -> Bool {
+    match self {
+      for case(values) => {
+        case(others) = other else return false
+        for part in case {
+          if not values[part].is_same(others[part]) { return false }
+        }
+
+        true
+      }
+    }
+  }
+}
+
+every wrapper of Same is Same {
+  fn is_same(self, other: Self) -> Bool {
+    for part in Self {
+      if not self[part].is_same(other[part]) { return false }
+    }
+
+    true
+  }
+}
+
+// That leaves numbers, text, Maps and whatever else hides its parts.
+every other type is Same {
+  fn is_same(self, other: Self) -> Bool { self == other }
+}
