@@ -123,6 +123,7 @@ These hold on a network of any shape, with any ids, after any history of changes
 **Changes**
 - `add`, `remove`, `link`, `unlink` and `set_input` change the nodes, links and inputs that they
   name, and no others. Rounds change none. Links go both ways, between nodes that exist.
+- A change alters no field until the next round, and a new node starts with none.
 - A change is refused just when it names a missing node or adds one twice, and then it changes
   nothing.
 

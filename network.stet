@@ -36,6 +36,11 @@ pub type Network<Input: Owned, Value: Owned + Copy + Same> {
     identical((@recipe, @look, @blank), old (@recipe, @look, @blank))
   }
 
+  // Only a round alters what a node says, so a change can't show early or send news ahead.
+  claim every pub method except [step, settle, outlast_cap, outlast_election] {
+    @keeps_messages(old self)
+  }
+
   // Skipping a node never leaves a marked region, a distance or an election out of date.
   claim every id, node in @nodes {
     @awake.has(id)
@@ -75,6 +80,10 @@ pub fn Network.add(edit self, id: NodeId, take input: Input) fails NodeError {
   claim fails == (old self).has(id)
   claim if fails { identical(self, old self) }
   claim if succeeds { identical(@input_of(id), some(input)) }
+  claim if succeeds {
+    every cell in said(@nodes, id) { identical(cell, Cell<Value> {}) }
+  }
+
   claim @keeps_inputs(old self, but: id)
   claim every x: NodeId, y: NodeId { @graph.links(x, y) == (old @graph).links(x, y) }
 
@@ -335,6 +344,13 @@ spec fn Network.input_of(self, id: NodeId) -> Input? {
 // named.
 spec fn Network.keeps_inputs(self, before: Network<Input, Value>, but: NodeId?) -> Bool {
   every id: NodeId { id == but or identical(@input_of(id), before.input_of(id)) }
+}
+
+// Whether each node that was there before, and still is, has the same last message.
+spec fn Network.keeps_messages(self, before: Network<Input, Value>) -> Bool {
+  every id, node in @nodes {
+    if before.nodes.get(id) is some(earlier) { identical(node.message, earlier.message) }
+  }
 }
 
 // Whether all that the user set up is as it was before.

@@ -72,6 +72,37 @@ test "news travels at most one hop in a round" (settings: Settings, seed: u32, t
   }
 }
 
+test "damage shows after a round, and then spreads a hop at a time" (
+  settings: Settings,
+  seed: u32,
+) {
+  var rng = random.new(seed)
+  for plan in some_plans(settings, edit rng) {
+    var trial = busy_trial(plan, edit rng)
+    damaged = rng.choice(trial.world.ids()) else continue
+    other = rng.choice(trial.world.ids()) else continue
+    neighbors = trial.world.neighbors(damaged)
+    cut_off = rng.choice(neighbors) else continue
+    var twin = copy trial
+    (event, touched): (Event, List<Int>) = match rng.below(3) {
+      0 => (:link(damaged, other), [damaged, other])
+      1 => (:unlink(damaged, cut_off), [damaged, cut_off])
+      else => (:remove(damaged), neighbors)
+    }
+
+    twin.apply(event)
+    for id in twin.world.ids() { expect twin.readings(id) == trial.readings(id) }
+    for hops in 0..4 {
+      trial.wall.step()
+      twin.wall.step()
+      reached = twin.world.distances(touched, hops)
+      for id in twin.world.ids() {
+        expect reached.has(id) or twin.readings(id) == trial.readings(id)
+      }
+    }
+  }
+}
+
 test "skipping quiet nodes makes no difference in any round" (settings: Settings, seed: u32) {
   var rng = random.new(seed)
   for plan in some_plans(settings, edit rng) {
