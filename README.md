@@ -117,6 +117,7 @@ These hold on a network of any shape, with any ids, after any history of changes
 - Whenever `settle` returns or the network's `is_settled` is true, every `marked` region, distance
   and choice of leaders is right in those ways, for its sources or candidates as they then are.
 - From then on, rounds change no field at any node, until you change the network.
+- `settle` fails just when it leaves the network unsettled.
 - The list of fields that `progress` follows for a piece has every one that it reads at its own
   node.
 
@@ -137,6 +138,8 @@ calls that don't panic.
   the sources or the candidates, it's only tested that they come to hold still.
 - That the whole network comes to rest, so that `settle` returns. Even for leaders, the proof says
   who leads, and not that their messages stop changing.
+- That `settle` runs the same rounds as `step`, counts them truly, and doesn't give up before
+  `max_rounds`. The numbers of rounds above are proved for calls of `step`.
 - That what `progress` calls final never changes while the rest of the network is settling.
 - That news of any piece moves at most one hop in a round, and that skipping quiet nodes can't be
   seen in any piece.

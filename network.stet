@@ -172,7 +172,7 @@ pub fn Network.step(edit self) {
 pub fn Network.settle(edit self, max_rounds: Size) -> Size fails NotSettled {
   claim @is_unchanged(old self)
   claim if (old self).is_at_rest() { succeeds and result == 0 and identical(@nodes, old @nodes) }
-  claim if succeeds { @is_at_rest() }
+  claim succeeds == @is_at_rest()
   claim if succeeds {
     @has_exact_marks() and @has_exact_distances() and @has_exact_leaders()
   }

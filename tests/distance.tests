@@ -37,6 +37,13 @@ test "nodes that are cut off report no source" {
   expect numbers(lights, distance).ends_with("----")
 }
 
+test "a lost source takes as many rounds to forget as its cap, however many that is" {
+  var (lights, distance) = measuring("S..", 100_000)
+  _ = lights.settle(99)
+  lights.remove(0)
+  expect lights.settle(100_000) == 100_000 and numbers(lights, distance) == "--"
+}
+
 test "with a cap of 0, only sources have a distance" {
   var (lights, distance) = measuring(".S.", 0)
   expect lights.settle(99) == 1 and numbers(lights, distance) == "-0-"

@@ -1,6 +1,6 @@
 // Runs recipes through random damage, and compares them with the model. One recipe has every kind
 // of piece, and the others are composed at random.
-import patterns { Progress }
+import patterns { NotSettled, Progress }
 import random
 import ./plans { Settings, Tile, full_plan, some_plans }
 import ./trials { Event, Trial, busy_trial, random_event }
@@ -117,6 +117,29 @@ test "skipping quiet nodes makes no difference in any round" (settings: Settings
       restless.apply(event)
       for id in trial.world.ids() { expect restless.readings(id) == trial.readings(id) }
     }
+  }
+}
+
+test "settle runs the rounds that step would, up to its limit" (settings: Settings, seed: u32) {
+  var rng = random.new(seed)
+  for plan in some_plans(settings, edit rng) {
+    var trial = busy_trial(plan, edit rng)
+    var stepped = copy trial
+    max_rounds = rng.below(30)
+    var rounds = 0
+    while rounds < max_rounds and not stepped.wall.is_settled() {
+      stepped.wall.step()
+      rounds += 1
+    }
+
+    if stepped.wall.is_settled() {
+      expect trial.wall.settle(max_rounds) == rounds
+    } else {
+      expect trial.wall.settle(max_rounds) fails NotSettled { max_rounds }
+    }
+
+    expect trial.wall.is_settled() == stepped.wall.is_settled()
+    for id in trial.world.ids() { expect trial.readings(id) == stepped.readings(id) }
   }
 }
 
