@@ -191,3 +191,23 @@ test "each round's report on a lone change is kept" (settings: Settings, seed: u
     }
   }
 }
+
+test "a report's three answers agree, and foretell the next round" (settings: Settings, seed: u32) {
+  var rng = random.new(seed)
+  for plan in some_plans(settings, edit rng) {
+    var trial = busy_trial(plan, edit rng)
+    for _ in 0..12 {
+      earlier = copy trial
+      progress = trial.wall.progress()
+      trial.wall.step()
+      for at in 0..trial.plan.size {
+        (changing, settling) = (trial.changing(progress, at), trial.settling(progress, at))
+        expect trial.is_settled(progress, at) == settling.is_empty()
+        expect changing.all(id => settling.has(id))
+        for id in trial.world.ids() {
+          expect changing.has(id) or trial.reading(at, id) == earlier.reading(at, id)
+        }
+      }
+    }
+  }
+}

@@ -130,3 +130,13 @@ test "a route is settling as far as its cap from a new start" {
   _ = lights.settle(99)
   expect members(lights, route) == "####.."
 }
+
+test "a broadcast is settling as far as its cap from a new source" {
+  var recipe = Letters.new()
+  owner = recipe.copy_nearest(recipe.own_id(), recipe.marked(is_letter(_, 'S')), 2)
+  look = recipe.solid('o')
+  var lights = settled_line(recipe, look, ".........")
+  lights.set_input(4, 'S')
+  progress = lights.progress()
+  expect progress.changing(owner) == [4] and progress.settling(owner) == [2, 3, 4, 5, 6]
+}

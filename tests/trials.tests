@@ -46,6 +46,22 @@ pub fn Trial.settling(self, progress: Progress, at: At) -> List<Int> {
   }
 }
 
+pub fn Trial.changing(self, progress: Progress, at: At) -> List<Int> {
+  match @fields[at] {
+    :region(field) => progress.changing(field)
+    :number(field) => progress.changing(field)
+    :paint(field) => progress.changing(field)
+  }
+}
+
+pub fn Trial.is_settled(self, progress: Progress, at: At) -> Bool {
+  match @fields[at] {
+    :region(field) => progress.is_settled(field)
+    :number(field) => progress.is_settled(field)
+    :paint(field) => progress.is_settled(field)
+  }
+}
+
 pub fn Trial.expect_model(self) {
   expect @wall.ids() == @world.ids()
   for id in @world.ids() { expect @wall.neighbors(id) == @world.neighbors(id) }
