@@ -5,6 +5,19 @@
   so it runs a whole network in one program, with all nodes in step. It has no wire format.
 - **Can a link work in one direction only?** Taken as no: neighbors hear each other.
 - **Are "the parts still settling" pieces of the recipe, or areas of the network?** Taken as both.
+- **Should a field from another recipe be refused?** Today it can silently read this recipe's piece
+  at the same position. To refuse them all, a field would have to carry its definition, and every
+  `Region`, `Number` and `Paint` would need the user's two types as parameters. A fingerprint would
+  keep the types, but miss recipes that differ only in a value or a function's arguments.
+- **May forgetting take as long as the cap or spacing, however small the network?**
+  Taken as yes. With a spacing of 1,000, a network of 22 nodes that loses its leader has none for
+  about 1,000 rounds. With a huge cap, "eventually" never comes. Nodes could be told the most nodes
+  that there can be, and stop counting there, but that isn't something a neighbor knows.
+- **What should `zones` give behind a landmark?** Today the bands drift back toward the middle one,
+  so three zones on a line read `1110000000112222211111`, with landmarks at 8 and 13. They could
+  stay at the first and last, or be none. `only_in` with `between` gives none.
+- **Should a node hold its value while a field heals?** Today it shows every passing value, and can
+  flicker. To hold it, a node would need `progress`, which sees the whole network.
 
 ## Rules that must always hold
 1. A node acts only on its own id and input, and on what its neighbors said in the last round.
@@ -23,6 +36,7 @@
 - Which candidates lead depends only on the ids, the links and the seed. So a new node may displace
   a leader, and a node that returns brings back the old pattern.
 - A route in `between` may double back, so slack also widens the region behind its landmarks.
+- If a route has fewer nodes than `zones` has bands, some are skipped, and the last is one of them.
 - `border` sees no difference between two NaNs, or between 0.0 and -0.0.
 - `stripes` carries on evenly through negative numbers.
 - A `settle` that fails keeps the rounds that it ran.

@@ -81,13 +81,16 @@ give each leader a territory in its own color, write
 - **Keep caps and spacings no larger than you need.** Nodes that lose their source count each other
   up to the cap before they report none, which takes that many rounds.
 - A field can flicker while it heals. If that matters, show a node's old value until it's final.
+- Your functions run at every node that has their operands, even where `choose` or `overlay` hides
+  the result, and on the passing numbers of a healing distance, which go as high as its cap. To keep
+  a number from a function, mask it first: `shade(only_in(depth, outside(sources)), f)`.
 - Use a field only with the recipe that made it. One from another recipe panics if this one has too
   few pieces, and otherwise reads the wrong piece.
 - A value can be of any type that has `==`. Its floats are compared by their bits to see whether it
-  changed, so a NaN settles like any other. But a Map, a Set, a Deque or a record with private fields
-  is compared by `==`, and a NaN in one can keep a network unsettled. Declare such a record as
-  `data`, or write `Color is patterns.Same { may read }`. Code that's generic in a network's value
-  asks for `Owned + Copy + Same`.
+  changed, so a NaN settles like any other. But a Map, a Set, a Deque or a record with private
+  fields is compared by `==`, and a NaN in one can keep a network unsettled. Declare such a record
+  as `data`, or write `Color is patterns.Same { may read }`. Code that's generic in a network's
+  value asks for `Owned + Copy + Same`.
 - A round visits only the nodes that have news. In bench/main.stet, a wall of 10,000 tiles grows its
   pattern in about 0.2 s (200 rounds). One of 100,000 takes 2.5 s (630 rounds), and 22 s to forget
   a lost source whose cap is 632.
@@ -143,6 +146,7 @@ calls that don't panic.
 - That what `progress` calls final never changes while the rest of the network is settling.
 - That news of any piece moves at most one hop in a round, and that skipping quiet nodes can't be
   seen in any piece.
+- That a change to one of your values is always noticed, and that one with a NaN comes to rest.
 - What `value`, `ids` and `neighbors` return.
 
 The tests compose recipes at random, run them on networks of 24 nodes with random damage, and
@@ -150,4 +154,5 @@ compare them with a model that sees the whole network. A few fixed recipes also 
 nodes, with long distances, busy junctions and ids of any size.
 
 ## What's checked at run time
-A negative cap, a width, spacing or count below 1, and stripes with no values all panic.
+A cap below 0 or above 2^56, a width, spacing or count below 1, and stripes with no values all
+panic.
