@@ -1,0 +1,15 @@
+// Tells whether a call refused its field.
+import runtime
+import sim
+import tasks
+
+// A call that panics for any other reason fails the test.
+pub fn is_refused<E: Copy>(call: concurrent fn() fails E) -> Bool {
+  sim.allow_panics(1)
+  tasks.isolated(call) catch tasks.StopReport(_) {
+    expect runtime.last_stop()?.message == "this field isn't part of the recipe"
+    return true
+  }
+
+  false
+}
