@@ -60,7 +60,7 @@ pub fn build(plan: [Call]) -> Built {
   built
 }
 
-fn make(edit recipe: Recipe<Tile, Int>, call: Call, fields: [AnyField]) -> AnyField {
+pub fn make(edit recipe: Recipe<Tile, Int>, call: Call, fields: [AnyField]) -> AnyField {
   match call {
     :starts => :region(recipe.marked(is_start))
     :ends => :region(recipe.marked(is_end))
