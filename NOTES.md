@@ -5,10 +5,6 @@
   so it runs a whole network in one program, with all nodes in step. It has no wire format.
 - **Can a link work in one direction only?** Taken as no: neighbors hear each other.
 - **Are "the parts still settling" pieces of the recipe, or areas of the network?** Taken as both.
-- **Should a field from another recipe be refused?** Today it can silently read this recipe's piece
-  at the same position. To refuse them all, a field would have to carry its definition, and every
-  `Region`, `Number` and `Paint` would need the user's two types as parameters. A fingerprint would
-  keep the types, but miss recipes that differ only in a value or a function's arguments.
 - **May forgetting take as long as the cap or spacing, however small the network?**
   Taken as yes. With a spacing of 1,000, a network of 22 nodes that loses its leader has none for
   about 1,000 rounds. With a huge cap, "eventually" never comes. Nodes could be told the most nodes
@@ -27,6 +23,8 @@
 5. Settled leaders are never closer than their spacing, and no candidate is left without one near.
 6. What is reported as settled doesn't change until the network is changed.
 7. A change that is refused leaves the network as it was.
+8. A field from a recipe that was built by other calls is refused, and one from the same calls never
+   is.
 
 ## Other rules that a user would notice
 - Linking a node to itself, repeating a link and cutting one that isn't there all do nothing.
@@ -39,4 +37,5 @@
 - If a route has fewer nodes than `zones` has bands, some are skipped, and the last is one of them.
 - `border` sees no difference between two NaNs, or between 0.0 and -0.0.
 - `stripes` carries on evenly through negative numbers.
+- A field from another recipe panics even if the node that's asked about is missing too.
 - A `settle` that fails keeps the rounds that it ran.

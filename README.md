@@ -64,6 +64,16 @@ Each `f` is a named function, or one with some arguments filled in, as in `is_ki
 give each leader a territory in its own color, write
 `recipe.copy_nearest(recipe.painted(color_of), recipe.leaders(recipe.everywhere(), 6), cap: 6)`.
 
+A field belongs to any recipe that was built by the same calls in the same order, up to and
+including the one that made it. So a copy of a recipe, or one that's built again, shares its fields,
+whatever is added later. Calls are the same if they name the same piece, with the same fields, the
+same settings and functions of the same names. Any other field panics at once, with "this field
+isn't part of the recipe".
+
+That check can't see your own values, as in `solid` and `stripes`, or the arguments that you fill
+in, or which module a function is from. Recipes that differ only in those accept each other's
+fields, so one that has `is_kind(_, :hem)` in place of `is_kind(_, :pin)` answers for the hem.
+
 ## The network
 | To | Call |
 |-|-|
@@ -84,8 +94,6 @@ give each leader a territory in its own color, write
 - Your functions run at every node that has their operands, even where `choose` or `overlay` hides
   the result, and on the passing numbers of a healing distance, which go as high as its cap. To keep
   a number from a function, mask it first: `shade(only_in(depth, outside(sources)), f)`.
-- Use a field only with the recipe that made it. One from another recipe panics if this one has too
-  few pieces, and otherwise reads the wrong piece.
 - A value can be of any type that has `==`. Its floats are compared by their bits to see whether it
   changed, so a NaN settles like any other. But a Map, a Set, a Deque or a record with private
   fields is compared by `==`, and a NaN in one can keep a network unsettled. Declare such a record
@@ -147,6 +155,8 @@ calls that don't panic.
 - That news of any piece moves at most one hop in a round, and that skipping quiet nodes can't be
   seen in any piece.
 - That a change to one of your values is always noticed, and that one with a NaN comes to rest.
+- That a field is accepted just by the recipes that it belongs to. Their calls are compared by a
+  SHA-256 hash.
 - What `value`, `ids` and `neighbors` return.
 
 The tests compose recipes at random, run them on networks of 24 nodes with random damage, and
@@ -155,4 +165,4 @@ nodes, with long distances, busy junctions and ids of any size.
 
 ## What's checked at run time
 A cap below 0 or above 2^56, a width, spacing or count below 1, and stripes with no values all
-panic.
+panic. So does a field from another recipe, whether it's given to a piece, a network or a report.

@@ -7,11 +7,11 @@ import ./election { beats, covers, is_one_further }
 import ./graph { Graph, NodeError, NodeId }
 import ./message { Cell, Message, Rival, repeats }
 import ./node {
-  Election, Piece, Spread, counts_from, elects_from, has_reading, hops_in, number_in, obeys,
+  Election, Piece, Slot, Spread, counts_from, elects_from, has_reading, hops_in, number_in, obeys,
   rivals_in, update,
 }
 import ./progress { Progress }
-import ./recipe { Field, Number, Paint, Recipe, Region }
+import ./recipe { Number, Paint, Recipe, Region }
 import ./same { Same }
 
 type Node<Input: Owned, Value: Owned> { input: Input, message: Message<Value> }
@@ -19,7 +19,7 @@ type Change<Value: Owned> { id: NodeId, message: Message<Value> }
 
 pub type Network<Input: Owned, Value: Owned + Copy + Same> {
   recipe: Recipe<Input, Value>,
-  look: Paint,
+  look: Slot,
   blank: Value,
   graph: Graph,
   nodes: Map<NodeId, Node<Input, Value>>,
@@ -71,8 +71,8 @@ pub fn Network.new(
 ) -> Network<Input, Value> {
   claim identical(result.recipe, recipe) and result.nodes.is_empty()
 
-  recipe.expect_field(look)
-  Network { recipe, look, blank, graph: Graph.new(), nodes: Map(), awake: Set() }
+  slot = recipe.slot_of(look)
+  Network { recipe, look: slot, blank, graph: Graph.new(), nodes: Map(), awake: Set() }
 }
 
 // Adds a node with no links. Until its first round, it's blank and in no region.
@@ -221,7 +221,7 @@ pub fn Network.progress(self) -> Progress {
     }
   }
 
-  progress.report(@recipe.pieces, @graph, changing)
+  progress.report(@recipe, @graph, changing)
 }
 
 pub fn Network.has(self, id: NodeId) -> Bool { @graph.has(id) }
@@ -245,7 +245,7 @@ pub fn Network.is_in(self, region: Region, id: NodeId) -> Bool fails NodeError {
   claim fails == not @has(id)
   claim if succeeds { result == @is_member(region.slot, id) }
 
-  @cell(region, id).is_present()
+  @cell(@recipe.slot_of(region), id).is_present()
 }
 
 // A node's number as of the last round. A distance is none where no source is within its cap.
@@ -253,12 +253,12 @@ pub fn Network.number(self, field: Number, id: NodeId) -> Int? fails NodeError {
   claim fails == not @has(id)
   claim if succeeds { result == @number_at(field.slot, id) }
 
-  @cell(field, id).number()
+  @cell(@recipe.slot_of(field), id).number()
 }
 
-fn Network.cell<Input, Value, Kind>(self, field: Field<Kind>, id: NodeId) -> read Cell<Value> {
+fn Network.cell(self, slot: Slot, id: NodeId) -> read Cell<Value> {
   @graph.expect_node(id)
-  @nodes[id].message[@recipe.slot_of(field)]
+  @nodes[id].message[slot]
 }
 
 fn Network.next_message(self, id: NodeId) -> Message<Value> {

@@ -1,25 +1,26 @@
 // Says which fields are still settling, and where. This is the view of someone who can see the
 // whole network, and no node is told any of it.
 
+import ./fingerprint { Fingerprint }
 import ./graph { Graph, NodeId }
 import ./message { Cell }
 import ./node { Piece, Slot, next_cell }
-import ./recipe { Field }
+import ./recipe { Field, Recipe }
 import ./same { Same }
 
 // A report on one moment. What it calls settled stays as it is until the network is changed.
-pub type Progress { pieces: List<Activity> }
+pub type Progress { pieces: List<Activity>, fingerprints: List<Fingerprint> }
 
 type Activity { changing: Set<NodeId>, settling: Set<NodeId> }
 
 // For each piece, `changing` has the nodes whose cell will be different after the next round.
-internal fn report<Input: Owned, Value: Owned>(
-  pieces: [Piece<Input, Value>],
+internal fn report<Input: Owned, Value: Owned + Copy + Equal>(
+  recipe: Recipe<Input, Value>,
   graph: Graph,
   changing: [Set<NodeId>],
 ) -> Progress {
   var activities = List<Activity>()
-  for slot, piece in pieces {
+  for slot, piece in recipe.pieces {
     // A node that's quiet now can still be disturbed, by a change within the piece's reach.
     var disturbed = copy changing[slot]
     for operand in operands(piece) { disturbed.add_all(activities[operand].settling) }
@@ -29,7 +30,7 @@ internal fn report<Input: Owned, Value: Owned>(
     })
   }
 
-  Progress { pieces: activities }
+  Progress { pieces: activities, fingerprints: recipe.fingerprints }
 }
 
 // Whether a field, and all that it's built from, has stopped changing at every node.
@@ -49,7 +50,7 @@ pub fn Progress.changing<Kind>(self, field: Field<Kind>) -> List<NodeId> {
 }
 
 fn Progress.of<Kind>(self, field: Field<Kind>) -> read Activity {
-  @pieces.get(field.slot) else panic("this field isn't part of the recipe")
+  @pieces[field.slot_in(@fingerprints)]
 }
 
 // The earlier pieces that one reads.

@@ -1,11 +1,13 @@
 // Builds a pattern from pieces. Each call adds to the recipe, and returns a field for later pieces
 // to build on.
 
+import ./fingerprint { Fingerprint, describe }
 import ./message { Cell, Hops }
 import ./node { Corridor, Election, Piece, Slot, Spread }
 
-// Something that each node works out for itself. Use it only with the recipe that it came from.
-pub type Field<Kind> { internal readonly slot: Slot }
+// Something that each node works out for itself. It belongs to any recipe that was built by the
+// same calls as its own, as far as the one that made it. Giving it to any other is a panic.
+pub type Field<Kind> { internal readonly slot: Slot, fingerprint: Fingerprint }
 
 pub type RegionKind {}
 pub type NumberKind {}
@@ -26,43 +28,50 @@ pub type Count = Size where it >= 1
 // `Input` is what a node knows about itself, and `Value` is what it shows.
 pub type Recipe<Input: Owned, Value: Owned + Copy + Equal> {
   internal readonly pieces: List<Piece<Input, Value>>,
+
+  // For each piece, the calls up to the one that added it.
+  internal readonly fingerprints: List<Fingerprint>,
+
+  // All the calls so far.
+  history: Fingerprint,
 }
   // A field goes on meaning the same piece, whatever is added later.
   claim every method {
     (old @pieces).size <= @pieces.size and identical(@pieces[..(old @pieces).size], old @pieces)
   }
 
-pub fn Recipe.new() -> Recipe<Input, Value> { Recipe { pieces: [] } }
+  // And it goes on being accepted.
+  claim every method { @fingerprints.starts_with(old @fingerprints) }
+
+pub fn Recipe.new() -> Recipe<Input, Value> {
+  Recipe { pieces: [], fingerprints: [], history: Fingerprint.new() }
+}
 
 // The nodes whose input passes a test.
 pub fn Recipe.marked(edit self, take is_marked: fn(Input) -> Bool) -> Region {
   claim @pieces[result.slot] is :marked(its) and identical(its, is_marked)
 
-  Region { slot: @add(:marked(is_marked)) }
+  @add(:marked(is_marked))
 }
 
 // A number that each node takes from its input.
 pub fn Recipe.measured(edit self, take measure: fn(Input) -> Int) -> Number {
-  Number { slot: @add(:measured(measure)) }
+  @add(:measured(measure))
 }
 
 // A value that each node takes from its input.
-pub fn Recipe.painted(edit self, take paint: fn(Input) -> Value) -> Paint {
-  Paint { slot: @add(:painted(paint)) }
-}
+pub fn Recipe.painted(edit self, take paint: fn(Input) -> Value) -> Paint { @add(:painted(paint)) }
 
 // The same value at every node.
 pub fn Recipe.solid(edit self, take value: Value) -> Paint {
-  Paint { slot: @add(:constant(Cell { reading: :value(value) })) }
+  @add(:constant(Cell { reading: :value(value) }))
 }
 
 // Each node's id. Copy it from the nearest source to tell the sources' territories apart.
-pub fn Recipe.own_id(edit self) -> Number { Number { slot: @add(:own_id) } }
+pub fn Recipe.own_id(edit self) -> Number { @add(:own_id) }
 
 // All the nodes.
-pub fn Recipe.everywhere(edit self) -> Region {
-  Region { slot: @add(:constant(Cell { reading: :inside })) }
-}
+pub fn Recipe.everywhere(edit self) -> Region { @add(:constant(Cell { reading: :inside })) }
 
 // The number of hops to the nearest source, or none if that's more than `cap`. A lost source takes
 // up to `cap` rounds to be forgotten, so choose a cap that's no larger than the pattern needs.
@@ -70,7 +79,7 @@ pub fn Recipe.distance(edit self, sources: Region, cap: Hops) -> Number {
   claim @pieces[result.slot] is :distance(spread)
     and spread == Spread { sources: sources.slot, cap }
 
-  Number { slot: @add(:distance(Spread { sources: @slot_of(sources), cap })) }
+  @add(:distance(Spread { sources: @slot_of(sources), cap }))
 }
 
 // Broadcasts a field from the sources: each node gets what the field is at its nearest source, or
@@ -82,7 +91,7 @@ pub fn Recipe.copy_nearest<Input, Value, Kind>(
   cap: Hops,
 ) -> Field<Kind> {
   spread = Spread { sources: @slot_of(sources), cap }
-  Field { slot: @add(:copy_nearest(@slot_of(field), spread)) }
+  @add(:copy_nearest(@slot_of(field), spread))
 }
 
 // Chooses leaders from the candidates, so that any two are at least `spacing` hops apart, and every
@@ -91,21 +100,23 @@ pub fn Recipe.leaders(edit self, candidates: Region, spacing: Count, seed: Int =
   claim @pieces[result.slot] is :leaders(vote)
     and vote == Election { candidates: candidates.slot, spacing, seed }
 
-  Region { slot: @add(:leaders(Election { candidates: @slot_of(candidates), spacing, seed })) }
+  @add(:leaders(Election { candidates: @slot_of(candidates), spacing, seed }))
 }
 
 // The nodes that lie between two landmarks: those on a route from a start to an end that's at most
 // `slack` hops longer than that start's shortest, and at most `cap` hops in all. A route may double
 // back, so 2 more of slack takes in the next nodes on every side, if the cap allows.
 pub fn Recipe.between(edit self, starts: Region, ends: Region, slack: Hops, cap: Hops) -> Region {
+  @record("between")
   corridor = Corridor { starts: @slot_of(starts), to_end: @distance(ends, cap).slot, slack, cap }
-  Region { slot: @add(:between(corridor)) }
+  @add(:between(corridor))
 }
 
 // Divides the way from one landmark to another into zones, numbered from 0 to `count - 1`, that
 // keep their proportions as the network grows or shrinks. A node needs both landmarks within `cap`
 // hops.
 pub fn Recipe.zones(edit self, starts: Region, ends: Region, count: Count, cap: Hops) -> Number {
+  @record("zones {count}")
   @calculate(@distance(starts, cap), @distance(ends, cap), zone_at(_, _, count))
 }
 
@@ -116,23 +127,25 @@ fn zone_at(from_start: Int, to_end: Int, count: Count) -> Int {
 
 // The nodes that are at most `radius` hops from a source.
 pub fn Recipe.near(edit self, sources: Region, radius: Hops) -> Region {
+  @record("near")
   @present(@distance(sources, radius))
 }
 
 // The nodes that have a number, and whose number passes a test.
 pub fn Recipe.select(edit self, amount: Number, take is_wanted: fn(Int) -> Bool) -> Region {
-  Region { slot: @add(:select(@slot_of(amount), is_wanted)) }
+  @add(:select(@slot_of(amount), is_wanted))
 }
 
 // The nodes that have a number or a value for a field.
 pub fn Recipe.present<Input, Value, Kind>(edit self, field: Field<Kind>) -> Region {
-  Region { slot: @add(:choose(@slot_of(field), @everywhere().slot, @nowhere().slot)) }
+  @record("present")
+  @add(:choose(@slot_of(field), @everywhere().slot, @nowhere<RegionKind>().slot))
 }
 
 // The nodes that have a field, and a neighbor at which it's different or missing. For a region,
 // that's its inner edge.
 pub fn Recipe.border<Input, Value, Kind>(edit self, field: Field<Kind>) -> Region {
-  Region { slot: @add(:border(@slot_of(field))) }
+  @add(:border(@slot_of(field)))
 }
 
 // One field inside a region, and another outside it.
@@ -142,7 +155,7 @@ pub fn Recipe.choose<Input, Value, Kind>(
   inside: Field<Kind>,
   outside: Field<Kind>,
 ) -> Field<Kind> {
-  Field { slot: @add(:choose(@slot_of(region), @slot_of(inside), @slot_of(outside))) }
+  @add(:choose(@slot_of(region), @slot_of(inside), @slot_of(outside)))
 }
 
 // A field inside a region, and nothing outside it. For two regions, that's their overlap.
@@ -151,7 +164,8 @@ pub fn Recipe.only_in<Input, Value, Kind>(
   field: Field<Kind>,
   region: Region,
 ) -> Field<Kind> {
-  @choose(region, field, Field<Kind> { slot: @nowhere().slot })
+  @record("only_in")
+  @choose(region, field, @nowhere())
 }
 
 // `top` at the nodes that have it, and `bottom` at the rest. For two regions, that's their union.
@@ -160,11 +174,13 @@ pub fn Recipe.overlay<Input, Value, Kind>(
   top: Field<Kind>,
   bottom: Field<Kind>,
 ) -> Field<Kind> {
-  @choose(Region { slot: top.slot }, top, bottom)
+  @record("overlay")
+  @choose(Region { slot: top.slot, fingerprint: top.fingerprint }, top, bottom)
 }
 
 // The nodes that aren't in a region.
 pub fn Recipe.outside(edit self, region: Region) -> Region {
+  @record("outside")
   @choose(region, @nowhere(), @everywhere())
 }
 
@@ -175,12 +191,12 @@ pub fn Recipe.calculate(
   b: Number,
   take combine: fn(Int, Int) -> Int,
 ) -> Number {
-  Number { slot: @add(:calculate(@slot_of(a), @slot_of(b), combine)) }
+  @add(:calculate(@slot_of(a), @slot_of(b), combine))
 }
 
 // Turns a number into a value, at the nodes that have one.
 pub fn Recipe.shade(edit self, amount: Number, take paint: fn(Int) -> Value) -> Paint {
-  Paint { slot: @add(:shade(@slot_of(amount), paint)) }
+  @add(:shade(@slot_of(amount), paint))
 }
 
 // Changes a value by a number, at the nodes that have both, as when a color fades with distance.
@@ -190,7 +206,7 @@ pub fn Recipe.tint(
   amount: Number,
   take mix: fn(Value, Int) -> Value,
 ) -> Paint {
-  Paint { slot: @add(:tint(@slot_of(base), @slot_of(amount), mix)) }
+  @add(:tint(@slot_of(base), @slot_of(amount), mix))
 }
 
 // Gives the numbers from 0 the first value, the next `width` numbers the second, and so on,
@@ -203,6 +219,7 @@ pub fn Recipe.stripes(
 ) -> Paint {
   require not values.is_empty()
 
+  @record("stripes {width}")
   @shade(position, stripe_at(_, width, values))
 }
 
@@ -210,18 +227,25 @@ fn stripe_at<Value: Copy>(position: Int, width: Count, values: [Value]) -> Value
   values[position.floor_div(width).floor_mod(values.size)]
 }
 
-fn Recipe.nowhere(edit self) -> Region { Region { slot: @add(:constant(Cell {})) } }
+fn Recipe.nowhere<Input, Value, Kind>(edit self) -> Field<Kind> { @add(:constant(Cell {})) }
 
-fn Recipe.add(edit self, take piece: Piece<Input, Value>) -> Slot {
+fn Recipe.add<Input, Value, Kind>(edit self, take piece: Piece<Input, Value>) -> Field<Kind> {
+  @record(describe(piece))
   @pieces.push(piece)
-  @pieces.size - 1
+  @fingerprints.push(@history)
+  Field { slot: @pieces.size - 1, fingerprint: @history }
 }
+
+// A call that's made of other pieces records itself before it adds any, so that it isn't taken for
+// those pieces. It includes any setting that it fills in to a function, where `describe` can't see.
+fn Recipe.record(edit self, call: Str) { @history = @history.after(call) }
 
 internal fn Recipe.slot_of<Input, Value, Kind>(self, field: Field<Kind>) -> Slot {
-  @expect_field(field)
-  field.slot
+  field.slot_in(@fingerprints)
 }
 
-internal fn Recipe.expect_field<Input, Value, Kind>(self, field: Field<Kind>) {
-  if field.slot >= @pieces.size { panic("this field isn't part of the recipe") }
+// Finds a field in the recipe that has these fingerprints.
+internal fn Field.slot_in(self, fingerprints: [Fingerprint]) -> Slot {
+  if fingerprints.get(@slot) != @fingerprint { panic("this field isn't part of the recipe") }
+  @slot
 }

@@ -1,0 +1,44 @@
+// Sums up the calls that built a recipe, in a value that's small enough for each field to carry.
+
+import sha256 { sha256 }
+import ./node { Piece }
+
+pub type Fingerprint { digest: [u8; 32] = [0; 32] }
+
+// That of a recipe with no calls.
+pub fn Fingerprint.new() -> Fingerprint { Fingerprint {} }
+
+// That of the same calls, and then one more.
+pub fn Fingerprint.after(self, call: Str) -> Fingerprint {
+  Fingerprint { digest: sha256(concat([@digest, call])) }
+}
+
+// Spells out all that makes one piece differ from another, apart from the user's values. Fields go
+// by their slots, which mean the same in two recipes whose earlier calls were the same.
+pub fn describe<Input: Owned, Value: Owned>(piece: Piece<Input, Value>) -> Text {
+  match piece {
+    :marked(is_marked) => "marked {name_in("{is_marked}")}"
+    :measured(measure) => "measured {name_in("{measure}")}"
+    :painted(paint) => "painted {name_in("{paint}")}"
+    :constant(cell) => match cell.reading {
+      :nothing => "nowhere"
+      :inside => "everywhere"
+      :number(number) => "constant {number}"
+      :value(_) => "solid"
+    }
+    :own_id => "own_id"
+    :calculate(a, b, combine) => "calculate {a} {b} {name_in("{combine}")}"
+    :shade(amount, paint) => "shade {amount} {name_in("{paint}")}"
+    :tint(base, amount, mix) => "tint {base} {amount} {name_in("{mix}")}"
+    :select(amount, is_wanted) => "select {amount} {name_in("{is_wanted}")}"
+    :choose(region, inside, outside) => "choose {region} {inside} {outside}"
+    :border(field) => "border {field}"
+    :distance(spread) => "distance {spread}"
+    :copy_nearest(original, spread) => "copy_nearest {original} {spread}"
+    :between(corridor) => "between {corridor}"
+    :leaders(election) => "leaders {election}"
+  }
+}
+
+// A function that has arguments filled in or left to their defaults is shown as `add(_, …)`.
+fn name_in(function: Str) -> Str { function.cut('(').0 }
