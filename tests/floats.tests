@@ -46,6 +46,49 @@ test "there's no border between two NaNs, or between two zeros" {
   expect lights.ids().filter(id => lights.is_in(edge, id)) == [2, 3]
 }
 
+// Six lights in a line, with ids 10 to 15, whose inputs are all 0.0.
+fn coat<Value: Owned + Copy + Same>(
+  take recipe: Recipe<F64, Value>,
+  look: Paint,
+  take blank: Value,
+) -> Network<F64, Value> {
+  var lights = Network.new(recipe, look, blank)
+  for id in 10..=15 {
+    lights.add(id, 0.0)
+    if id > 10 { lights.link(id - 1, id) }
+  }
+
+  lights
+}
+
+fn expect_solid_to_settle<Value: Owned + Copy + Same>(value: Value) {
+  var recipe = Recipe<F64, Value>.new()
+  look = recipe.solid(value)
+  var plain = coat(recipe, look, value)
+  expect plain.settle(1000) == 1
+
+  edge = recipe.border(look)
+  var edged = coat(recipe, look, value)
+  _ = edged.settle(1000)
+  expect not edged.ids().any(id => edged.is_in(edge, id))
+}
+
+fn red_channel(level: F64) -> Map<Text, F64> { Map.of_pairs([("red", level)]) }
+
+test "a map with a NaN settles, and has no border" { expect_solid_to_settle(red_channel(nan)) }
+
+test "a deque with a NaN settles, and has no border" { expect_solid_to_settle(Deque.of([nan])) }
+
+test "a node shows the new sign of a zero in a map" {
+  var recipe = Recipe<F64, Map<Text, F64>>.new()
+  look = recipe.painted(red_channel)
+  var lights = coat(recipe, look, Map())
+  _ = lights.settle(99)
+  lights.set_input(11, -0.0)
+  lights.step()
+  expect 1.0 / lights.value(11)["red"] == -F64.infinity()
+}
+
 type Lux = distinct F64
 data Color { name: Text, hue: F64, level: F64 }
 type Dimmer { level: F64 }
