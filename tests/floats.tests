@@ -106,8 +106,11 @@ type Glow =
   | lux(Lux)
   | dimmer(Dimmer)
   | frozen(Frozen<F64>)
+  | map(Map<Int, F64>)
+  | deque(Deque<F64>)
+  | nested(Map<Int, Deque<Glow>>)
 
-const shapes = 9
+const shapes = 12
 const odd_floats: List<F64> = [nan, 0.0, -0.0, 1.0]
 
 fn random_glow(shape: Int, edit rng: random.Rng) -> Glow {
@@ -122,11 +125,28 @@ fn random_glow(shape: Int, edit rng: random.Rng) -> Glow {
     5 => :maybe(if b == 1.0 { none } else { a })
     6 => :lux(Lux(a))
     7 => :dimmer(Dimmer { level: a })
-    else => :frozen(Frozen.of(a))
+    8 => :frozen(Frozen.of(a))
+    9 => :map(Map.of([a, b][..rng.below(3)], float => (rng.below(3), float)))
+    10 => :deque(deque_of([a, b][..rng.below(3)], is_from_back: rng.below(2) == 0))
+    else => :nested(Map.of_pairs([(0, Deque.of([random_glow(rng.below(shapes), edit rng)]))]))
   }
 }
 
-// Two glows are spelled alike just if no program could tell them apart.
+// Where a deque keeps its items depends on which end they came in by.
+fn deque_of(floats: [F64], is_from_back: Bool) -> Deque<F64> {
+  var deque = Deque<F64>()
+  for at, float in floats {
+    if is_from_back {
+      deque.push_front(floats[floats.size - 1 - at])
+    } else {
+      deque.push_back(float)
+    }
+  }
+
+  deque
+}
+
+// Two glows are spelled alike just if no program could tell them apart, except by a map's order.
 fn spelled(glow: Glow) -> Text {
   match glow {
     :plain(a, b) => "plain {a.bits()} {b.bits()}"
@@ -138,6 +158,9 @@ fn spelled(glow: Glow) -> Text {
     :lux(a) => "lux {F64(a).bits()}"
     :dimmer(dimmer) => "dimmer {dimmer.level.bits()}"
     :frozen(a) => "frozen {a.bits()}"
+    :map(floats) => "map {floats.map((key, a) => (key, a.bits())).sorted()}"
+    :deque(floats) => "deque {floats.map(a => a.bits())}"
+    :nested(glows) => "nested {glows.map((key, inner) => (key, inner.map(spelled))).sorted()}"
   }
 }
 
@@ -190,6 +213,39 @@ test "values with floats spread and settle just as their spellings do" (seed: u3
     }
 
     expect glows.settle(99) == texts.settle(99)
+  }
+}
+
+fn own_value<Value: Copy>(value: Value) -> Value { value }
+
+// Whether two neighbors that show these values have a border between them.
+fn have_border<Value: Owned + Copy + Same>(a: Value, b: Value) -> Bool {
+  var recipe = Recipe<Value, Value>.new()
+  look = recipe.painted(own_value)
+  edge = recipe.border(look)
+  var lights = Network.new(recipe, look, a)
+  lights.add(0, a)
+  lights.add(1, b)
+  lights.link(0, 1)
+  _ = lights.settle(99)
+  expect lights.is_in(edge, 0) == lights.is_in(edge, 1)
+  lights.is_in(edge, 0)
+}
+
+test "maps and deques have a border just where lists of the same floats do" {
+  var lists: List<List<F64>> = [[]]
+  for first in odd_floats {
+    lists.push([first])
+    for second in odd_floats { lists.push([first, second]) }
+  }
+
+  for a in lists {
+    for b in lists {
+      forward = Map.of(List.filled_by(a.size, at => at), at => (at, a[at]))
+      backward = Map.of(List.filled_by(b.size, at => at).reversed(), at => (at, b[at]))
+      expect have_border(forward, backward) == have_border(a, b)
+      expect have_border(deque_of(a, false), deque_of(b, true)) == have_border(a, b)
+    }
   }
 }
 
