@@ -25,6 +25,7 @@
 7. A change that is refused leaves the network as it was.
 8. A field from a recipe that was built by other calls is refused, and one from the same calls never
    is.
+9. A value with floats in a map or a deque comes to rest, and no change to them is lost.
 
 ## Other rules that a user would notice
 - Linking a node to itself, repeating a link and cutting one that isn't there all do nothing.
@@ -36,6 +37,7 @@
 - A route in `between` may double back, so slack also widens the region behind its landmarks.
 - If a route has fewer nodes than `zones` has bands, some are skipped, and the last is one of them.
 - `border` sees no difference between two NaNs, or between 0.0 and -0.0.
+- A map whose entries only change their order hasn't changed, so a node may show the old order.
 - `stripes` carries on evenly through negative numbers.
 - A field from another recipe panics even if the node that's asked about is missing too.
 - A `settle` that fails keeps the rounds that it ran.

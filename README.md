@@ -95,10 +95,11 @@ fields, so one that has `is_kind(_, :hem)` in place of `is_kind(_, :pin)` answer
   the result, and on the passing numbers of a healing distance, which go as high as its cap. To keep
   a number from a function, mask it first: `shade(only_in(depth, outside(sources)), f)`.
 - A value can be of any type that has `==`. Its floats are compared by their bits to see whether it
-  changed, so a NaN settles like any other. But a Map, a Set, a Deque or a record with private
-  fields is compared by `==`, and a NaN in one can keep a network unsettled. Declare such a record
-  as `data`, or write `Color is patterns.Same { may read }`. Code that's generic in a network's
-  value asks for `Owned + Copy + Same`.
+  changed, so a NaN settles like any other, in a List, a Map or a Deque too. But a record with
+  private fields is compared by `==`, and a NaN in one can keep a network unsettled. Declare such a
+  record as `data`, or write `Color is patterns.Same { may read }`. The limit covers a library's
+  records too, such as a SortedMap. Code that's generic in a network's value, or in a part of it,
+  asks for `Owned + Copy + Same`.
 - A round visits only the nodes that have news. In bench/main.stet, a wall of 10,000 tiles grows its
   pattern in about 0.2 s (200 rounds). One of 100,000 takes 2.5 s (630 rounds), and 22 s to forget
   a lost source whose cap is 632.

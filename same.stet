@@ -32,6 +32,25 @@ fn are_same<T: Same>(a: [T], b: [T]) -> Bool {
   true
 }
 
+Deque<T: Same> is Same {
+  fn is_same(self, other: Self) -> Bool {
+    if @size != other.size { return false }
+    for at, item in self {
+      if not item.is_same(other[at]) { return false }
+    }
+
+    true
+  }
+}
+
+// As with `==`, the order of the entries doesn't count.
+Map<K: Key, V: Same> is Same {
+  fn is_same(self, other: Self) -> Bool {
+    @size == other.size
+      and @all((key, value) => other.get(key) is some(theirs) and value.is_same(theirs))
+  }
+}
+
 every record of Same is Same {
   fn is_same(self, other: Self) -> Bool {
     for part in Self {
@@ -67,7 +86,7 @@ every wrapper of Same is Same {
   }
 }
 
-// That leaves numbers, text, Maps and whatever else hides its parts.
+// That leaves numbers, text, Sets, which can't hold a float, and whatever else hides its parts.
 every other type is Same {
   fn is_same(self, other: Self) -> Bool { self == other }
 }
