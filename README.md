@@ -130,8 +130,12 @@ These hold on a network of any shape, with any ids, after any history of changes
   and choice of leaders is right in those ways, for its sources or candidates as they then are.
 - From then on, rounds change no field at any node, until you change the network.
 - `settle` fails just when it leaves the network unsettled.
+
+**Reports** (progress.stet)
 - The list of fields that `progress` follows for a piece has every one that it reads at its own
   node.
+- `settling` has every node within a piece's cap, however large, of one where the report found news
+  of that piece, or where a field on that list is settling. For leaders, that's any distance.
 
 **Changes**
 - `add`, `remove`, `link`, `unlink` and `set_input` change the nodes, links and inputs that they
@@ -152,7 +156,8 @@ calls that don't panic.
   who leads, and not that their messages stop changing.
 - That `settle` runs the same rounds as `step`, counts them truly, and doesn't give up before
   `max_rounds`. The numbers of rounds above are proved for calls of `step`.
-- That what `progress` calls final never changes while the rest of the network is settling.
+- That `progress` finds all the news, and that no change goes further than it allows for, so that
+  what it calls final never changes while the rest of the network is settling.
 - That news of any piece moves at most one hop in a round, and that skipping quiet nodes can't be
   seen in any piece.
 - That a change to one of your values is always noticed, and that one with a NaN comes to rest.

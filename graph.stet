@@ -85,12 +85,32 @@ pub fn Graph.unlink(edit self, a: NodeId, b: NodeId) fails NodeError {
 
 // Some nodes, and all the others that are at most `radius` hops from one of them.
 pub fn Graph.around(self, take centers: Set<NodeId>, radius: Int) -> Set<NodeId> {
+  claim if radius >= 0 { @has_all_within(result, old centers, radius) }
+
   var found = centers, searched = 0
-  for _ in 0..radius {
+  for hops in 0..radius {
+    invariant 0 <= searched <= found.size
+    invariant found.has_all(old centers)
+    invariant @has_all_within(found, old centers, hops)
+    invariant every at in 0..searched { found.has_all(@neighbors[found.key_at(at)]) }
+
     // A Set keeps its order, so the nodes that the last pass found are at its end.
     known = found.size
-    if searched == known { break }
-    for at in searched..known { found.add_all(@neighbors[found.key_at(at)]) }
+    if searched == known {
+      proof nothing_is_further(self, found, old centers, radius)
+      break
+    }
+
+    spec before = found
+    for at in searched..known {
+      invariant known <= found.size and found.has_all(before)
+      invariant every earlier in 0..known { found.key_at(earlier) == before.key_at(earlier) }
+      invariant every earlier in 0..at { found.has_all(@neighbors[before.key_at(earlier)]) }
+
+      found.add_all(@neighbors[found.key_at(at)])
+    }
+
+    proof one_hop_wider(self, before, found, old centers, hops)
     searched = known
   }
 
@@ -120,5 +140,50 @@ pub spec fn Graph.is_shortest(self, id: NodeId, sources: [NodeId], cap: Int, ans
     some(hops) =>
       hops <= cap and @reaches(id, sources, hops) and not @reaches(id, sources, hops - 1)
     none => not @reaches(id, sources, cap)
+  }
+}
+
+// Whether `found` has every node that's at most `radius` hops from one of the centers.
+pub spec fn Graph.has_all_within(
+  self,
+  found: Set<NodeId>,
+  centers: Set<NodeId>,
+  radius: Int,
+) -> Bool {
+  every center in centers {
+    every id, _ in @neighbors {
+      if @reaches(id, [center], radius) { found.has(id) }
+    }
+  }
+}
+
+spec fn Graph.has_neighbors_of(self, found: Set<NodeId>, inner: Set<NodeId>) -> Bool {
+  every id, linked in @neighbors {
+    if inner.has(id) {
+      every other in linked { found.has(other) }
+    }
+  }
+}
+
+proof fn one_hop_wider(
+  graph: Graph,
+  inner: Set<NodeId>,
+  found: Set<NodeId>,
+  centers: Set<NodeId>,
+  hops: Int,
+) {
+  require hops >= 0, found.has_all(centers)
+  require graph.has_all_within(inner, centers, hops), graph.has_neighbors_of(found, inner)
+  claim graph.has_all_within(found, centers, hops + 1)
+}
+
+proof fn nothing_is_further(graph: Graph, found: Set<NodeId>, centers: Set<NodeId>, radius: Int) {
+  require radius >= 0, found.has_all(centers), graph.has_neighbors_of(found, found)
+  claim graph.has_all_within(found, centers, radius)
+  decreases radius
+
+  if radius > 0 {
+    nothing_is_further(graph, found, centers, radius - 1)
+    one_hop_wider(graph, found, found, centers, radius - 1)
   }
 }

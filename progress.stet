@@ -4,7 +4,7 @@
 import ./fingerprint { Fingerprint }
 import ./graph { Graph, NodeId }
 import ./message { Cell }
-import ./node { Piece, Slot, next_cell }
+import ./node { Corridor, Piece, Slot, Spread, next_cell }
 import ./recipe { Field, Recipe }
 import ./same { Same }
 
@@ -19,15 +19,44 @@ internal fn report<Input: Owned, Value: Owned + Copy + Equal>(
   graph: Graph,
   changing: [Set<NodeId>],
 ) -> Progress {
+  // A piece is settling as far as it reaches from its own news, and from wherever a field that it
+  // reads is settling.
+  claim result.pieces.size == recipe.pieces.size
+  claim every slot, piece in recipe.pieces {
+    allows_for(result.pieces[slot].settling, piece, graph, changing[slot], result.pieces[..slot])
+  }
+
   var activities = List<Activity>()
   for slot, piece in recipe.pieces {
+    invariant activities.size == slot
+    invariant every earlier in 0..slot {
+      allows_for(
+        activities[earlier].settling,
+        recipe.pieces[earlier],
+        graph,
+        changing[earlier],
+        activities[..earlier],
+      )
+    }
+
     // A node that's quiet now can still be disturbed, by a change within the piece's reach.
     var disturbed = copy changing[slot]
-    for operand in operands(piece) { disturbed.add_all(activities[operand].settling) }
-    activities.push(Activity {
-      changing: changing[slot],
-      settling: graph.around(disturbed, reach(piece)),
-    })
+    read_slots = operands(piece)
+    for at, operand in read_slots {
+      invariant disturbed.has_all(changing[slot])
+      invariant every done in read_slots[..at] {
+        done < slot and disturbed.has_all(activities[done].settling)
+      }
+
+      disturbed.add_all(activities[operand].settling)
+    }
+
+    spec origins = disturbed
+    settling = graph.around(disturbed, reach(piece))
+    prove has_all_in_reach(settling, piece, graph, origins)
+    prove has_all_in_reach(settling, piece, graph, changing[slot])
+    prove allows_for(settling, piece, graph, changing[slot], activities)
+    activities.push(Activity { changing: changing[slot], settling })
   }
 
   Progress { pieces: activities, fingerprints: recipe.fingerprints }
@@ -40,6 +69,8 @@ pub fn Progress.is_settled<Kind>(self, field: Field<Kind>) -> Bool {
 
 // The nodes at which a field may still change, in order. It's final at all the others.
 pub fn Progress.settling<Kind>(self, field: Field<Kind>) -> List<NodeId> {
+  claim every id: NodeId { result.has(id) == @pieces[field.slot].settling.has(id) }
+
   @of(field).settling.keys().sorted()
 }
 
@@ -94,4 +125,34 @@ fn reach<Input: Owned, Value: Owned>(piece: Piece<Input, Value>) -> Int {
     // A leader that steps down can free another, which displaces a third, and so on without limit.
     :leaders(_) => Int.max_value()
   }
+}
+
+// The rest is for the claims above, and is never compiled.
+
+spec fn allows_for<Input: Owned, Value: Owned>(
+  settling: Set<NodeId>,
+  piece: Piece<Input, Value>,
+  graph: Graph,
+  news: Set<NodeId>,
+  earlier: [Activity],
+) -> Bool {
+  has_all_in_reach(settling, piece, graph, news) and every slot, activity in earlier {
+    if operands(piece).has(slot) { has_all_in_reach(settling, piece, graph, activity.settling) }
+  }
+}
+
+// Whether `settling` has every node that a piece's own settings let it reach from some changes.
+spec fn has_all_in_reach<Input: Owned, Value: Owned>(
+  settling: Set<NodeId>,
+  piece: Piece<Input, Value>,
+  graph: Graph,
+  changes: Set<NodeId>,
+) -> Bool {
+  graph.has_all_within(settling, changes, match piece {
+    :distance(Spread { cap, .. }) | :copy_nearest(_, Spread { cap, .. }) => cap
+    :between(Corridor { cap, .. }) => cap
+    :leaders(_) => Int.max_value()
+    :border(_) => 1
+    else => 0
+  })
 }

@@ -140,3 +140,34 @@ test "a broadcast is settling as far as its cap from a new source" {
   progress = lights.progress()
   expect progress.changing(owner) == [4] and progress.settling(owner) == [2, 3, 4, 5, 6]
 }
+
+test "a piece is settling as far as its cap, however far that is" {
+  length = each(300, 1100)
+  cap = each(length - 1, 1 << 56)
+  var recipe = Letters.new()
+  starts = recipe.marked(is_letter(_, 'A'))
+  ends = recipe.marked(is_letter(_, 'B'))
+  numbers = [
+    recipe.distance(starts, cap),
+    recipe.copy_nearest(recipe.own_id(), starts, cap),
+    recipe.zones(starts, ends, 3, cap),
+  ]
+
+  regions = [recipe.between(starts, ends, 0, cap), recipe.near(starts, cap)]
+  look = recipe.solid('o')
+  var lights = line(recipe, look, ".".repeat(length - 1) + "B")
+  _ = lights.settle(length)
+  lights.set_input(0, 'A')
+  earlier = copy lights
+  progress = lights.progress()
+  _ = lights.settle(length)
+  for field in numbers {
+    expect progress.settling(field) == lights.ids()
+    expect lights.ids().all(id => lights.number(field, id) != earlier.number(field, id))
+  }
+
+  for region in regions {
+    expect progress.settling(region) == lights.ids()
+    expect lights.ids().all(id => lights.is_in(region, id) != earlier.is_in(region, id))
+  }
+}
