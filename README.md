@@ -144,6 +144,10 @@ These hold on a network of any shape, with any ids, after any history of changes
 - A change is refused just when it names a missing node or adds one twice, and then it changes
   nothing.
 
+**Values** (same.stet)
+- To see whether a list, an array, a deque or a map has changed, its size and every one of its items
+  are compared, and so are a map's keys.
+
 The proofs are about the code that runs, from `marked`, `distance` and `leaders` to `is_in` and
 `number`. They're checked for the types and functions that the demo and the benchmark use, and for
 calls that don't panic.
@@ -160,7 +164,8 @@ calls that don't panic.
   what it calls final never changes while the rest of the network is settling.
 - That news of any piece moves at most one hop in a round, and that skipping quiet nodes can't be
   seen in any piece.
-- That a change to one of your values is always noticed, and that one with a NaN comes to rest.
+- How floats, records and variants are compared. So it's only tested that a change to one of your
+  values is always shown, and that one with a NaN comes to rest.
 - That a field is accepted just by the recipes that it belongs to. Their calls are compared by a
   SHA-256 hash.
 - What `value`, `ids` and `neighbors` return.

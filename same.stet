@@ -16,11 +16,19 @@ F32 is Same {
 }
 
 List<T: Same> is Same {
-  fn is_same(self, other: Self) -> Bool { are_same(self, other) }
+  fn is_same(self, other: Self) -> Bool {
+    claim result == match_throughout(self, other)
+
+    are_same(self, other)
+  }
 }
 
 Array<T: Same, n> is Same {
-  fn is_same(self, other: Self) -> Bool { are_same(self, other) }
+  fn is_same(self, other: Self) -> Bool {
+    claim result == match_throughout(self, other)
+
+    are_same(self, other)
+  }
 }
 
 fn are_same<T: Same>(a: [T], b: [T]) -> Bool {
@@ -32,8 +40,14 @@ fn are_same<T: Same>(a: [T], b: [T]) -> Bool {
   true
 }
 
+spec fn match_throughout<T: Same>(a: [T], b: [T]) -> Bool {
+  a.size == b.size and every at, item in a { item.is_same(b[at]) }
+}
+
 Deque<T: Same> is Same {
   fn is_same(self, other: Self) -> Bool {
+    claim result == (@size == other.size and every at in 0..@size { self[at].is_same(other[at]) })
+
     if @size != other.size { return false }
     for at, item in self {
       if not item.is_same(other[at]) { return false }
@@ -46,6 +60,10 @@ Deque<T: Same> is Same {
 // As with `==`, the order of the entries doesn't count.
 Map<K: Key, V: Same> is Same {
   fn is_same(self, other: Self) -> Bool {
+    claim result
+      == (@size == other.size
+        and every key, value in self { other.has(key) and value.is_same(other[key]) })
+
     @size == other.size
       and @all((key, value) => other.get(key) is some(theirs) and value.is_same(theirs))
   }
