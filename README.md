@@ -136,6 +136,8 @@ These hold on a network of any shape, with any ids, after any history of changes
   node.
 - `settling` has every node within a piece's cap, however large, of one where the report found news
   of that piece, or where a field on that list is settling. For leaders, that's any distance.
+- `settling` and `changing` list their nodes in order. So do the network's `ids` and `neighbors`,
+  which have just the nodes that exist, or are linked.
 
 **Changes**
 - `add`, `remove`, `link`, `unlink` and `set_input` change the nodes, links and inputs that they
@@ -168,7 +170,7 @@ calls that don't panic.
   values is always shown, and that one with a NaN comes to rest.
 - That a field is accepted just by the recipes that it belongs to. Their calls are compared by a
   SHA-256 hash.
-- What `value`, `ids` and `neighbors` return.
+- What `value` returns.
 
 The tests compose recipes at random, run them on networks of 24 nodes with random damage, and
 compare them with a model that sees the whole network. A few fixed recipes also run on 100 to 1,600

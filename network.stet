@@ -227,10 +227,19 @@ pub fn Network.progress(self) -> Progress {
 pub fn Network.has(self, id: NodeId) -> Bool { @graph.has(id) }
 
 // All the nodes, in order.
-pub fn Network.ids(self) -> List<NodeId> { @nodes.keys().sorted() }
+pub fn Network.ids(self) -> List<NodeId> {
+  claim result.is_sorted() and every id: NodeId { result.has(id) == @has(id) }
+
+  @nodes.keys().sorted()
+}
 
 // The nodes that one is linked to, in order.
 pub fn Network.neighbors(self, id: NodeId) -> List<NodeId> fails NodeError {
+  claim fails == not @has(id)
+  claim if succeeds {
+    result.is_sorted() and every other: NodeId { result.has(other) == @graph.links(id, other) }
+  }
+
   @graph.expect_node(id)
   @graph.neighbors[id].keys().sorted()
 }

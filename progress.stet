@@ -69,6 +69,7 @@ pub fn Progress.is_settled<Kind>(self, field: Field<Kind>) -> Bool {
 
 // The nodes at which a field may still change, in order. It's final at all the others.
 pub fn Progress.settling<Kind>(self, field: Field<Kind>) -> List<NodeId> {
+  claim result.is_sorted()
   claim every id: NodeId { result.has(id) == @pieces[field.slot].settling.has(id) }
 
   @of(field).settling.keys().sorted()
@@ -77,6 +78,9 @@ pub fn Progress.settling<Kind>(self, field: Field<Kind>) -> List<NodeId> {
 // The nodes that will have something new to say about a field in the next round, in order. They are
 // the front of a wave that's passing, so they show where the work is now.
 pub fn Progress.changing<Kind>(self, field: Field<Kind>) -> List<NodeId> {
+  claim result.is_sorted()
+  claim every id: NodeId { result.has(id) == @pieces[field.slot].changing.has(id) }
+
   @of(field).changing.keys().sorted()
 }
 

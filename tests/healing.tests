@@ -203,6 +203,7 @@ test "a report's three answers agree, and foretell the next round" (settings: Se
       for at in 0..trial.plan.size {
         (changing, settling) = (trial.changing(progress, at), trial.settling(progress, at))
         expect trial.is_settled(progress, at) == settling.is_empty()
+        expect changing.is_sorted() and settling.is_sorted()
         expect changing.all(id => settling.has(id))
         for id in trial.world.ids() {
           expect changing.has(id) or trial.reading(at, id) == earlier.reading(at, id)

@@ -171,3 +171,13 @@ test "a piece is settling as far as its cap, however far that is" {
     expect lights.ids().all(id => lights.is_in(region, id) != earlier.is_in(region, id))
   }
 }
+
+test "a report lists its nodes in order, whichever changed first" {
+  var recipe = Letters.new()
+  marks = recipe.marked(is_letter(_, 'S'))
+  look = recipe.solid('o')
+  var lights = settled_line(recipe, look, ".....")
+  for id in [3, 1] { lights.set_input(id, 'S') }
+  progress = lights.progress()
+  expect progress.changing(marks) == [1, 3] and progress.settling(marks) == [1, 3]
+}
