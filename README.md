@@ -91,6 +91,11 @@ fields, so one that has `is_kind(_, :hem)` in place of `is_kind(_, :pin)` answer
 - **Keep caps and spacings no larger than you need.** Nodes that lose their source count each other
   up to the cap before they report none, which takes that many rounds.
 - A field can flicker while it heals. If that matters, show a node's old value until it's final.
+- **The bands of `zones` drift back toward the middle one behind a landmark.** That suits the long
+  way round a loop, but on a line with landmarks at 8 and 13, three zones read
+  `1110000000112222211111`. To get `--------001122--------`, mask them with the route:
+  `recipe.only_in(bands, recipe.between(starts, ends, slack: 0, cap: 30))`. On a wall, more slack
+  keeps a wider strip, and 1 more node behind each landmark for every 2.
 - Your functions run at every node that has their operands, even where `choose` or `overlay` hides
   the result, and on the passing numbers of a healing distance, which go as high as its cap. To keep
   a number from a function, mask it first: `shade(only_in(depth, outside(sources)), f)`.

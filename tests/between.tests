@@ -54,6 +54,18 @@ test "zones keep their proportions at any length" {
   expect zones("A...", 3) == "----"
 }
 
+test "zones drift back behind a landmark, unless the route masks them" {
+  var recipe = Letters.new()
+  starts = recipe.marked(is_letter(_, 'A'))
+  ends = recipe.marked(is_letter(_, 'B'))
+  bands = recipe.zones(starts, ends, count: 3, cap: 30)
+  masked = recipe.only_in(bands, recipe.between(starts, ends, slack: 0, cap: 30))
+  look = recipe.solid('o')
+  lights = settled_line(recipe, look, "........A....B........")
+  expect numbers(lights, bands) == "1110000000112222211111"
+  expect numbers(lights, masked) == "--------001122--------"
+}
+
 test "a node that is both landmarks is between them, and in the first zone" {
   var recipe = Letters.new()
   both = recipe.marked(is_letter(_, 'X'))
