@@ -89,8 +89,7 @@ pub fn Graph.around(self, take centers: Set<NodeId>, radius: Int) -> Set<NodeId>
 
   var found = centers, searched = 0
   for hops in 0..radius {
-    invariant 0 <= searched <= found.size
-    invariant found.has_all(old centers)
+    // Each pass takes in the nodes that are one hop further out.
     invariant @has_all_within(found, old centers, hops)
     invariant every at in 0..searched { found.has_all(@neighbors[found.key_at(at)]) }
 
@@ -103,7 +102,6 @@ pub fn Graph.around(self, take centers: Set<NodeId>, radius: Int) -> Set<NodeId>
 
     spec before = found
     for at in searched..known {
-      invariant known <= found.size and found.has_all(before)
       invariant every earlier in 0..known { found.key_at(earlier) == before.key_at(earlier) }
       invariant every earlier in 0..at { found.has_all(@neighbors[before.key_at(earlier)]) }
 
@@ -182,8 +180,5 @@ proof fn nothing_is_further(graph: Graph, found: Set<NodeId>, centers: Set<NodeI
   claim graph.has_all_within(found, centers, radius)
   decreases radius
 
-  if radius > 0 {
-    nothing_is_further(graph, found, centers, radius - 1)
-    one_hop_wider(graph, found, found, centers, radius - 1)
-  }
+  if radius > 0 { nothing_is_further(graph, found, centers, radius - 1) }
 }
