@@ -1,12 +1,14 @@
 # Notes
 
 ## Open questions about the spec
-- **Should `border` ignore a zero's sign in a value that also holds a NaN?** Today `[NaN, 0.0]` and
-  `[NaN, -0.0]` have a border, in a list, a deque or a map, though `[1.0, 0.0]` and `[1.0, -0.0]`
-  have none. Ignoring it would take a second comparison, part by part, and would change an answer.
+- **May a device's value nest more than 1,000 levels deep?** Values are to arrive exactly, but no
+  packet may crash the package, and reading one of any depth would overflow the stack. The second
+  rule wins, so a packet with such a value is refused as damaged. Only a type that contains itself
+  can get that deep.
 
 ## Rules that must always hold
-1. A node acts only on its own id and input, and on what its neighbors said in the last round.
+1. A node acts only on its own id and input, and on what its neighbors said in the last round. For
+   a device, that's the packets that it holds.
 2. Once changes stop, every distance becomes the exact shortest hop count, up to its cap.
 3. A node with no source within the cap ends up saying that it has none.
 4. Damage leaves no scar: a network settles to the pattern that a new one of the same shape would.
@@ -16,10 +18,20 @@
 8. A field from a recipe that was built by other calls is refused, and one from the same calls never
    is.
 9. A value with floats in a map or a deque comes to rest, and no change to them is lost.
+10. Once inputs and two-way links stop changing, devices that keep ticking and don't forget their
+    neighbors come to rest on the pattern of a settled network of that shape. That's so at any pace,
+    whatever was lost, late, repeated, garbled or restarted.
+11. With a patience of 1, devices that all hear their neighbors' current packets and then all tick
+    match a network round for round, in every field, through any changes.
+12. A refused packet leaves the device as it was, and no bytes make the package panic or hang.
+13. A packet that's cut short, extended or changed in any one byte is refused as damaged. An intact
+    one is refused as from another recipe, unless both whole recipes were built by the same calls.
+14. Values arrive at another device exactly, floats bit for bit.
+15. A piece that uses only a node's own input and fields adds nothing to a packet. With one distance
+    besides, and a cap and id from 0 to 65,535, a packet is at most 32 bytes.
 
 ## Other rules that a user would notice
-- One program runs all the nodes, in step. There's no wire format.
-- A link always goes both ways.
+- A network's links always go both ways.
 - The "parts" that are still settling are both fields and nodes.
 - Forgetting a lost source or leader may take as many rounds as the cap or spacing, however small
   the network. A node shows its passing values meanwhile.
@@ -32,8 +44,15 @@
 - A route in `between` may double back, so slack also widens the region behind its landmarks.
 - If a route has fewer nodes than `zones` has bands, some are skipped, and the last is one of them.
 - `border` sees no difference between two NaNs. It sees none between 0.0 and -0.0 either, unless the
-  values hold a NaN too.
+  values hold a NaN too, so `[NaN, 0.0]` and `[NaN, -0.0]` have a border.
 - A map whose entries only change their order hasn't changed, so a node may show the old order.
 - `stripes` carries on evenly through negative numbers.
 - A field from another recipe panics even if the node that's asked about is missing too.
 - A `settle` that fails keeps the rounds that it ran.
+- A packet is checked for damage, then for its recipe, and only then for its sender and its age. So
+  one from another recipe is refused even if it has the device's own id.
+- A packet whose checksum is right is still damaged if it can't be read, or counts hops past a cap.
+- Once a sender's packet is dropped, its next one is taken, however old that is.
+- A tick reports a change in what a device passes on, even if no field changed. Gaining or losing a
+  neighbor isn't a change in itself.
+- The order in which a device heard its neighbors makes no difference to a tick.
