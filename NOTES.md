@@ -1,10 +1,7 @@
 # Notes
 
 ## Open questions about the spec
-- **May a device's value nest more than 1,000 levels deep?** Values are to arrive exactly, but no
-  packet may crash the package, and reading one of any depth would overflow the stack. The second
-  rule wins, so a packet with such a value is refused as damaged. Only a type that contains itself
-  can get that deep.
+None.
 
 ## Rules that must always hold
 1. A node acts only on its own id and input, and on what its neighbors said in the last round. For
