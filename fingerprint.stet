@@ -13,6 +13,9 @@ pub fn Fingerprint.after(self, call: Str) -> Fingerprint {
   Fingerprint { digest: sha256(concat([@digest, call])) }
 }
 
+// Enough of it to tell recipes apart on a small radio.
+pub fn Fingerprint.short(self) -> u64 { @digest.le64(0) else never }
+
 // Spells out all that makes one piece differ from another, apart from the user's values. Fields go
 // by their slots, which mean the same in two recipes whose earlier calls were the same.
 pub fn describe<Input: Owned, Value: Owned>(piece: Piece<Input, Value>) -> Text {

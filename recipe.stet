@@ -33,7 +33,7 @@ pub type Recipe<Input: Owned, Value: Owned + Copy + Equal> {
   internal readonly fingerprints: List<Fingerprint>,
 
   // All the calls so far.
-  history: Fingerprint,
+  internal readonly history: Fingerprint,
 }
   // A field goes on meaning the same piece, whatever is added later.
   claim every method {
