@@ -1,12 +1,16 @@
 // Patterns that grow on any network from messages between neighbors, and heal after damage.
 //
-// Build a Recipe from pieces, make a Network from it, add nodes and links, and run rounds.
+// Build a Recipe from pieces, make a Network from it, add nodes and links, and run rounds. Or make
+// a Device for each node, and carry their packets.
 
 pub module
 
+import bytes { Anywhere, Bytes }
+import ./device
 import ./graph
 import ./message
 import ./network
+import ./packet
 import ./progress
 import ./recipe
 import ./same
@@ -32,3 +36,9 @@ pub type NodeId = graph.NodeId
 pub type NodeError = graph.NodeError
 pub type NotSettled = network.NotSettled
 pub type Progress = progress.Progress
+
+pub type Device<Input: Owned, Value: Owned + Copy + Same + Bytes<Anywhere>> =
+  device.Device<Input, Value>
+
+pub type Patience = device.Patience
+pub type PacketError = packet.PacketError

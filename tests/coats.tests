@@ -1,0 +1,49 @@
+// The coat that the tests of devices use. It has stripes by depth from the collar.
+import bytes { Anywhere, Bytes }
+import patterns { Device, Hops, Number, Paint, Patience, Recipe, Region, Same }
+
+pub type Color = dark | red | gold
+
+Color is Bytes
+
+// Its input is whether it's the collar.
+pub type Light = Device<Bool, Color>
+
+pub data Coat { recipe: Recipe<Bool, Color>, collar: Region, depth: Number, look: Paint }
+
+fn is_collar(input: Bool) -> Bool { input }
+
+pub fn Coat.new(cap: Hops = 20) -> Coat {
+  var recipe = Recipe<Bool, Color>.new()
+  collar = recipe.marked(is_collar)
+  depth = recipe.distance(collar, cap)
+  look = recipe.stripes(depth, width: 2, values: [:red, :gold])
+  Coat { recipe, collar, depth, look }
+}
+
+pub fn Coat.light(self, id: Int, is_collar: Bool = false, patience: Patience = 1) -> Light {
+  Light.new(@recipe, @look, :dark, id, is_collar, patience)
+}
+
+// Devices 10 to 15, of which 10 is the collar.
+pub fn Coat.line(self) -> List<Light> { List.filled_by(6, at => @light(10 + at, at == 0)) }
+
+// Each device in a line hears those beside it, and then all tick. The one at `cut` and the one
+// before it don't hear each other. Returns whether any tick reported a change.
+pub fn step<Input: Owned, Value: Owned + Copy + Same + Bytes<Anywhere>>(
+  edit line: [Device<Input, Value>],
+  cut: Int? = none,
+) -> Bool {
+  for at in 1..line.size {
+    if at == cut { continue }
+    line[at].hear(line[at - 1].packet())
+    line[at - 1].hear(line[at].packet())
+  }
+
+  var has_changed = false
+  for edit device in line {
+    if device.tick() { has_changed = true }
+  }
+
+  has_changed
+}

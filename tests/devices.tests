@@ -1,0 +1,198 @@
+// What a device makes of the packets that it hears, and when.
+import patterns { Device }
+import ./coats { Coat, Light, step }
+import ./refusals { is_refused }
+
+fn colors(line: [Light]) -> Text { line.map(light => light.value().name).join(" ") }
+
+fn packet_after(ticks: Int, take light: Light) -> List<u8> {
+  for _ in 0..ticks { _ = light.tick() }
+  light.packet()
+}
+
+fn depths_in_next(ticks: Size, edit light: Light, coat: Coat) -> List<Int?> {
+  List.filled_by(ticks, _ => {
+    _ = light.tick()
+    light.number(coat.depth)
+  })
+}
+
+test "a line of devices grows its stripes, and heals after a cut" {
+  coat = Coat.new()
+  var line = coat.line()
+  for _ in 1..=3 { expect step(edit line) }
+  expect colors(line) == "red red gold dark dark dark"
+  for _ in 4..=6 { expect step(edit line) }
+  expect colors(line) == "red red gold gold red red"
+  expect not step(edit line)
+
+  for round in 1..=30 {
+    expect step(edit line, cut: 3) == (round <= 18)
+    if round == 1 {
+      expect line.map(light => light.number(coat.depth)) == [0, 1, 2, 5, 4, 5]
+    }
+
+    expect (colors(line) == "red red gold dark dark dark") == (round >= 18)
+  }
+}
+
+test "a new device is blank, and a new input shows after a tick" {
+  coat = Coat.new()
+  var light = coat.light(10, is_collar: true)
+  expect light.value() == :dark and not light.is_in(coat.collar)
+  expect light.number(coat.depth) is none and light.neighbors().is_empty()
+  expect light.tick() and light.value() == :red and light.is_in(coat.collar)
+
+  light.set_input(false)
+  expect light.value() == :red and light.is_in(coat.collar)
+  expect light.tick() and light.value() == :dark and not light.is_in(coat.collar)
+  expect not light.tick()
+}
+
+test "a device that hasn't ticked is a neighbor with nothing to say" {
+  coat = Coat.new()
+  var light = coat.light(11)
+  light.hear(coat.light(10, is_collar: true).packet())
+  expect light.neighbors() == [10]
+  expect not light.tick() and light.number(coat.depth) is none
+}
+
+test "a packet counts for as many ticks as the patience" {
+  coat = Coat.new()
+  var light = coat.light(11, patience: 3)
+  light.hear(packet_after(1, coat.light(10, is_collar: true)))
+  expect light.number(coat.depth) is none
+  expect depths_in_next(2, edit light, coat) == [1, 1] and light.neighbors() == [10]
+  expect depths_in_next(1, edit light, coat) == [1] and light.neighbors().is_empty()
+  expect depths_in_next(1, edit light, coat) == [none]
+}
+
+test "a repeat starts the count again" {
+  coat = Coat.new()
+  packet = packet_after(1, coat.light(10, is_collar: true))
+  var light = coat.light(11, patience: 3)
+  light.hear(packet)
+  expect depths_in_next(2, edit light, coat) == [1, 1]
+  light.hear(packet)
+  expect depths_in_next(4, edit light, coat) == [1, 1, 1, none]
+}
+
+test "the greatest patience keeps a packet too" {
+  coat = Coat.new()
+  var light = coat.light(11, patience: Int.max_value())
+  _ = light.tick()
+  light.hear(packet_after(1, coat.light(10, is_collar: true)))
+  expect depths_in_next(1000, edit light, coat).all(depth => depth == 1)
+}
+
+test "the later of two packets counts, whichever comes first" {
+  coat = Coat.new()
+  var sender = coat.light(10, is_collar: true)
+  _ = sender.tick()
+  a = sender.packet()
+  sender.set_input(false)
+  b = packet_after(1, sender)
+
+  cases: List<(List<List<u8>>, Int?)> = [([b, a], none), ([a, b], none), ([a], 1)]
+  for (packets, depth) in cases {
+    var light = coat.light(11)
+    for packet in packets { light.hear(packet) }
+    expect depths_in_next(1, edit light, coat) == [depth]
+  }
+}
+
+test "a different packet from as many ticks replaces the one that's held" {
+  coat = Coat.new()
+  var light = coat.light(11)
+  for is_collar in [false, true] { light.hear(packet_after(5, coat.light(10, is_collar))) }
+  expect depths_in_next(1, edit light, coat) == [1]
+}
+
+test "a restarted sender is heard once its old packet is dropped" {
+  coat = Coat.new()
+  var light = coat.light(11, patience: 3)
+  light.hear(packet_after(100, coat.light(10)))
+  var restarted = coat.light(10, is_collar: true)
+  for tick in 1..=4 {
+    _ = restarted.tick()
+    light.hear(restarted.packet())
+    expect depths_in_next(1, edit light, coat) == [if tick == 4 { some(1) } else { none }]
+  }
+}
+
+test "neighbors are listed in order, once each, and are forgotten one by one" {
+  coat = Coat.new()
+  var light = coat.light(11, patience: 2)
+  for id in [12, Int.max_value(), -3, 12, 11] { light.hear(coat.light(id).packet()) }
+  _ = light.tick()
+  for id in [0, Int.min_value(), 12] { light.hear(coat.light(id).packet()) }
+  expect light.neighbors() == [Int.min_value(), -3, 0, 12, Int.max_value()]
+  _ = light.tick()
+  expect light.neighbors() == [Int.min_value(), 0, 12]
+}
+
+test "damaged and foreign packets are refused, and a device's own is ignored" {
+  coat = Coat.new()
+  packet = packet_after(1, coat.light(10, is_collar: true))
+  var light = coat.light(11)
+  for at in 0..packet.size {
+    for flipped in 1..=255 {
+      var changed = copy packet
+      changed[at] ^= u8(flipped)
+      expect light.hear(changed) fails :damaged
+    }
+
+    expect light.hear(packet[..at]) fails :damaged
+  }
+
+  for byte in 0..=255 { expect light.hear(packet + [u8(byte)]) fails :damaged }
+
+  var longer = Coat.new()
+  _ = longer.recipe.everywhere()
+  for other in [Coat.new(cap: 19), longer] {
+    for id in [10, 11] {
+      expect light.hear(packet_after(1, other.light(id, is_collar: true))) fails :other_recipe
+    }
+
+    var theirs = other.light(12)
+    expect theirs.hear(packet) fails :other_recipe
+  }
+
+  light.hear(light.packet())
+  light.hear(packet_after(1, coat.light(11, is_collar: true)))
+  expect light.neighbors().is_empty()
+  expect depths_in_next(1, edit light, coat) == [none]
+}
+
+test "a device hears one with another look, blank and patience, from a recipe that's built again" {
+  var ours = Coat.new(), theirs = Coat.new()
+  _ = ours.recipe.solid(:gold)
+  look = theirs.recipe.solid(:gold)
+  var light = ours.light(11)
+  light.hear(packet_after(1, Device.new(theirs.recipe, look, :red, 10, true, patience: 9)))
+  expect depths_in_next(1, edit light, ours) == [1]
+}
+
+test "a device refuses a field from another recipe" {
+  (coat, other) = (Coat.new(), Coat.new(cap: 19))
+  var longer = Coat.new()
+  region = longer.recipe.everywhere()
+  expect is_refused(() => { _ = coat.light(10).number(other.depth) })
+  expect is_refused(() => { _ = coat.light(10).is_in(region) })
+  expect is_refused(() => { _ = Light.new(coat.recipe, other.look, :dark, 10, true, 1) })
+}
+
+test "a coat's packets are small, and no longer for 50 more pieces of stripes" {
+  var striped = Coat.new()
+  for _ in 0..50 { _ = striped.recipe.stripes(striped.depth, 2, [:red, :gold]) }
+  var plain_line = Coat.new().line(), striped_line = striped.line()
+  for round in 0..30 {
+    sizes = plain_line.map(light => light.packet().size)
+    expect sizes.all(size => size <= 32)
+    expect striped_line.map(light => light.packet().size) == sizes
+
+    cut = if round >= 7 { some(3) } else { none }
+    _ = step(edit plain_line, cut)
+    _ = step(edit striped_line, cut)
+  }
+}
