@@ -4,7 +4,7 @@ import random
 import ./model { Answers, World, members }
 import ./plans { AnyField, At, Built, Plan, Tile, build }
 
-const blank = 1 << 40  // No plan paints this.
+pub const blank = 1 << 40  // No plan paints this.
 
 // The network shows the plan's last paint, which is at `look`.
 pub data Trial {

@@ -1,0 +1,72 @@
+// Devices with a patience of 1 that run in step match a network, round for round.
+import random
+import ./plans { Plan, Settings, some_plans }
+import ./swarms { Tiled, device_for, readings }
+import ./trials { Event, Trial, random_event, random_tile }
+
+data Twins { trial: Trial, devices: Map<Int, Tiled> = Map() }
+
+fn Twins.apply(edit self, event: Event, edit rng: random.Rng) {
+  was_settled = @trial.wall.is_settled()
+  @trial.apply(event)
+  match event {
+    :put(id, tile) => if @devices.has(id) {
+      @devices[id].set_input(tile)
+    } else {
+      @devices[id] = device_for(@trial, id, patience: 1)
+    }
+    :remove(id) => @devices.swap_remove(id)
+    :link(_, _) | :unlink(_, _) => {}
+    :round => expect @step(edit rng) == not was_settled
+  }
+
+  for id, device in @devices { expect readings(@trial, device) == @trial.readings(id) }
+}
+
+// Returns whether any tick reported a change.
+fn Twins.step(edit self, edit rng: random.Rng) -> Bool {
+  packets = Map.of_pairs(@devices.map((id, device) => (id, device.packet())))
+  var has_changed = false
+  for id, edit device in @devices {
+    var senders = @trial.wall.neighbors(id)
+    rng.shuffle(edit senders)
+    for sender in senders { device.hear(packets[sender]) }
+    expect device.neighbors() == @trial.wall.neighbors(id)
+    if device.tick() { has_changed = true }
+  }
+
+  has_changed
+}
+
+// A user can read only the paint that's shown, so each paint of a plan has its turn.
+fn twins_showing_any_paint(take plan: Plan, edit rng: random.Rng) -> Twins {
+  fields = Trial.new(plan).fields
+  paints = List.filled_by(plan.size, at => at).filter(at => fields[at] is :paint(_))
+  look = rng.choice(paints) else panic("a plan needs a paint")
+  Twins { trial: Trial.new(plan + [:overlay(look, look)]) }
+}
+
+test "devices in step match a network in every field, through any changes" (
+  settings: Settings,
+  seed: u32,
+) {
+  var rng = random.new(seed)
+  for plan in some_plans(settings, edit rng) {
+    var twins = twins_showing_any_paint(plan, edit rng)
+    for id in -2..22 { twins.apply(:put(id, random_tile(edit rng)), edit rng) }
+    for id in -2..21 { twins.apply(:link(id, id + 1), edit rng) }
+    for _ in 0..60 {
+      event = random_event(edit rng)
+      twins.apply(event, edit rng)
+
+      // A restart: the same id comes back at once, with no ticks.
+      if event is :remove(id) and rng.below(2) == 0 {
+        twins.apply(:put(id, random_tile(edit rng)), edit rng)
+        twins.apply(:link(id, id + 1), edit rng)
+      }
+    }
+
+    while not twins.trial.wall.is_settled() { twins.apply(:round, edit rng) }
+    twins.apply(:round, edit rng)
+  }
+}
