@@ -1,0 +1,8 @@
+import system { FakeLog, FakeStdout }
+
+test "the coat grows its stripes, and goes dark beyond the gap" {
+  var stdout = FakeStdout.new()
+  code = with Console = edit stdout, Log = FakeLog.new() { main() }
+  expect code == 0
+  expect stdout.out.utf8_lossy() == "red red gold gold red red\nred red gold dark dark dark\n"
+}
