@@ -1,10 +1,11 @@
 // Runs one node by itself. Its user carries its packets, and decides when it ticks.
 
 import bytes { Anywhere, Bytes }
+import ./frame
 import ./graph { NodeId }
 import ./message { Cell, Message, repeats }
-import ./node { Slot, update }
-import ./packet { Layout, PacketError }
+import ./node { Slot, has_reading, number_in, obeys, update }
+import ./packet { Layout, Packet, PacketError, is_foreign }
 import ./recipe { Number, Paint, Recipe, Region }
 import ./same { Same }
 
@@ -27,6 +28,18 @@ pub type Device<Input: Owned, Value: Owned + Copy + Same + Bytes<Anywhere>> {
   message: Message<Value>,
   held: Map<NodeId, Held<Value>> = Map(),
 }
+  claim not @held.has(@id)
+
+  // No call changes what the device was made with, apart from its input.
+  claim every pub method {
+    identical(
+      (@recipe, @layout, @look, @blank, @id, @patience),
+      old (@recipe, @layout, @look, @blank, @id, @patience),
+    )
+  }
+
+  // Only a tick alters a field or the device's packet.
+  claim every pub method except [tick] { identical((@message, @ticks), old (@message, @ticks)) }
 
 // Makes a device that has heard nothing. Until its first tick, it's blank and in no region. It will
 // show its value of `look`, or `blank` if it has none.
@@ -38,6 +51,11 @@ pub fn Device.new(
   take input: Input,
   patience: Patience,
 ) -> Device<Input, Value> {
+  claim identical((result.recipe, result.input), (recipe, input))
+  claim result.id == id and result.patience == patience
+  claim result.ticks == 0 and result.held.is_empty()
+  claim every cell in result.message { identical(cell, Cell<Value> {}) }
+
   slot = recipe.slot_of(look)
   layout = Layout.new(recipe)
   message = List.filled(recipe.pieces.size, Cell<Value> {})
@@ -45,13 +63,34 @@ pub fn Device.new(
 }
 
 // Changes what the device knows about itself. That shows after the next tick.
-pub fn Device.set_input(edit self, take input: Input) { @input = input }
+pub fn Device.set_input(edit self, take input: Input) {
+  claim identical(self, Device { ..old self, input })
+
+  @input = input
+}
 
 // Runs one round, from the device's input and the packets that it holds. Returns whether anything
 // that it works out has changed.
 pub fn Device.tick(edit self) -> Bool {
+  claim every slot, piece in @recipe.pieces {
+    obeys(piece, @id, @input, @message, (old self).heard(), slot)
+  }
+
+  claim if result { not repeats(@message, old @message) } else { identical(@message, old @message) }
+  claim @ticks == old @ticks + 1 and identical(@input, old @input)
+
+  // Each packet has one tick fewer left, and is dropped just if that was its last.
+  claim every sender: NodeId {
+    @held.has(sender) == ((old @held).get(sender) is some(before) and before.ticks_left > 1)
+  }
+
+  claim every sender, held in @held {
+    identical((old @held)[sender], Held { ..held, ticks_left: held.ticks_left + 1 })
+  }
+
   // These are in order of id, since the first wins where two tell different news of one source.
   heard = @neighbors().map(sender => @held[sender].message[..])
+  prove identical(heard[..], @heard())
   message = update(@recipe.pieces, @id, @input, heard)
   has_changed = not repeats(message, @message)
   if has_changed { @message = message }
@@ -63,11 +102,21 @@ pub fn Device.tick(edit self) -> Bool {
 }
 
 // The bytes for all the device's neighbors, as of its last tick.
-pub fn Device.packet(self) -> List<u8> { @layout.write(@id, @ticks, @message) }
+pub fn Device.packet(self) -> List<u8> {
+  claim frame.is_intact(result)
+
+  @layout.write(@id, @ticks, @message)
+}
 
 // Holds a packet for the next `patience` ticks, in place of its sender's last. It's ignored if it
 // has the device's own id, or was made after fewer ticks than the one that's held.
 pub fn Device.hear(edit self, packet: [u8]) fails PacketError {
+  claim if fails { identical(self, old self) }
+  claim if not frame.is_intact(packet) { fails :damaged }
+  claim (fails :other_recipe) == is_foreign(packet, @layout.recipe)
+  claim identical(@input, old @input)
+  claim if @layout.read<Value>(packet) returns news { succeeds and @has_heard(news, old self) }
+
   news = @layout.read<Value>(packet)
   if news.sender == @id { return }
   if @held.get(news.sender) is some(held) and news.ticks < held.ticks { return }
@@ -75,13 +124,47 @@ pub fn Device.hear(edit self, packet: [u8]) fails PacketError {
 }
 
 // The senders whose packets the device holds, in order.
-pub fn Device.neighbors(self) -> List<NodeId> { @held.keys().sorted() }
+pub fn Device.neighbors(self) -> List<NodeId> {
+  claim result.is_sorted() and every sender: NodeId { result.has(sender) == @held.has(sender) }
+
+  @held.keys().sorted()
+}
 
 // What the device shows, as of its last tick.
 pub fn Device.value(self) -> Value { @message[@look].value() else @blank }
 
 // Whether the device took itself to be in a region, as of its last tick.
-pub fn Device.is_in(self, region: Region) -> Bool { @message[@recipe.slot_of(region)].is_present() }
+pub fn Device.is_in(self, region: Region) -> Bool {
+  claim result == has_reading(@message, region.slot)
+
+  @message[@recipe.slot_of(region)].is_present()
+}
 
 // The device's number as of its last tick.
-pub fn Device.number(self, field: Number) -> Int? { @message[@recipe.slot_of(field)].number() }
+pub fn Device.number(self, field: Number) -> Int? {
+  claim result == number_in(@message, field.slot)
+
+  @message[@recipe.slot_of(field)].number()
+}
+
+// The rest is for the claims above, and is never compiled.
+
+spec fn Device.heard(self) -> [[Cell<Value>]] {
+  @held.keys().sorted().map(sender => @held[sender].message[..])
+}
+
+// Whether a packet is now held for the whole patience, unless it's the device's own or is older
+// than the one that was held, and every other is as it was.
+spec fn Device.has_heard(self, news: Packet<Value>, before: Device<Input, Value>) -> Bool {
+  is_older = before.held.get(news.sender) is some(held) and news.ticks < held.ticks
+  every sender: NodeId {
+    if sender == news.sender and sender != @id and not is_older {
+      @held.get(sender) is some(held)
+        and held.ticks == news.ticks
+        and held.ticks_left == @patience
+        and identical(held.message, news.message)
+    } else {
+      identical(@held.get(sender), before.held.get(sender))
+    }
+  }
+}

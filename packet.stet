@@ -26,7 +26,7 @@ PacketError is Shown {
 pub data Packet<Value: Owned> { sender: NodeId, ticks: u64, message: Message<Value> }
 
 // How a recipe's packets are written. It has a form for each piece.
-pub type Layout { recipe: u64, forms: List<Form> }
+pub type Layout { pub readonly recipe: u64, forms: List<Form> }
 
 // What's sent of a piece's cell. Each number is the most hops that the piece ever tells of.
 type Form = unsent | reading | hops(Hops) | route(Hops) | budget(Hops) | rivals(Hops)
@@ -63,6 +63,8 @@ pub fn Layout.write<Value: Owned + Bytes<Anywhere>>(
   ticks: u64,
   message: [Cell<Value>],
 ) -> List<u8> {
+  claim frame.is_intact(result)
+
   var out = List<u8>()
   out.put_le64(@recipe)
   leb128.put_zigzag(edit out, sender)
@@ -118,6 +120,9 @@ fn put_reading<Value: Owned + Bytes<Anywhere>>(edit out: List<u8>, reading: Read
 
 pub fn Layout.read<Value: Owned + Bytes<Anywhere>>(self, packet: [u8]) -> Packet<Value>
     fails PacketError {
+  claim if not frame.is_intact(packet) { fails :damaged }
+  claim (fails :other_recipe) == is_foreign(packet, @recipe)
+
   contents = frame.unwrap(packet) else fail :damaged
   @read_contents<Value>(contents) catch cursor.Error(_) { fail :damaged }
 }
@@ -189,4 +194,9 @@ fn read_reading<Value: Owned + Bytes<Anywhere>>(edit input: Cursor) -> Reading<V
     }
     else => fail PacketError.damaged
   }
+}
+
+// Whether a packet is intact, and starts with another fingerprint than this one.
+pub spec fn is_foreign(packet: [u8], recipe: u64) -> Bool {
+  frame.is_intact(packet) and frame.contents_of(packet).le64(0) is some(its) and its != recipe
 }

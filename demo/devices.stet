@@ -10,6 +10,14 @@ Color is Bytes
 
 fn is_collar(light: Light) -> Bool { light.is_collar }
 
+// A radio may bring any bytes at all. Refused ones change nothing, so they're as good as lost.
+fn receive(edit light: Device<Light, Color>, packet: [u8]) {
+  claim never panics
+  claim terminates
+
+  light.hear(packet) catch _ {}
+}
+
 // The light at `gap` and the one before it can't hear each other.
 fn run(edit coat: [Device<Light, Color>], gap: Int?) {
   for moment in 0..60 {
@@ -18,7 +26,7 @@ fn run(edit coat: [Device<Light, Color>], gap: Int?) {
       packet = coat[id].packet()
       for other in [id - 1, id + 1] {
         is_in_range = 0 <= other < coat.size and max(id, other) != gap
-        if is_in_range and (moment + id) % 3 != 0 { coat[other].hear(packet) }
+        if is_in_range and (moment + id) % 3 != 0 { receive(edit coat[other], packet) }
       }
     }
   }

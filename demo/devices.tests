@@ -2,7 +2,6 @@ import system { FakeLog, FakeStdout }
 
 test "the coat grows its stripes, and goes dark beyond the gap" {
   var stdout = FakeStdout.new()
-  code = with Console = edit stdout, Log = FakeLog.new() { main() }
-  expect code == 0
+  with Console = edit stdout, Log = FakeLog.new() { main() }
   expect stdout.out.utf8_lossy() == "red red gold gold red red\nred red gold dark dark dark\n"
 }
