@@ -29,6 +29,7 @@ pub type Device<Input: Owned, Value: Owned + Copy + Same + Bytes<Anywhere>> {
   held: Map<NodeId, Held<Value>> = Map(),
 }
   claim not @held.has(@id)
+  claim @layout.recipe == @recipe.history.short()
 
   // No call changes what the device was made with, apart from its input.
   claim every pub method {

@@ -34,6 +34,9 @@ type Form = unsent | reading | hops(Hops) | route(Hops) | budget(Hops) | rivals(
 pub fn Layout.new<Input: Owned, Value: Owned + Copy + Equal>(
   recipe: Recipe<Input, Value>,
 ) -> Layout {
+  claim result.recipe == recipe.history.short() and result.forms.size == recipe.pieces.size
+  claim every slot, form in result.forms { (form is not :unsent) == is_heard(recipe.pieces, slot) }
+
   var forms = recipe.pieces.map(piece => form_of(piece))
 
   // A border reads its field at the neighbors. Any form that's sent gives the reading already.
@@ -194,6 +197,14 @@ fn read_reading<Value: Owned + Bytes<Anywhere>>(edit input: Cursor) -> Reading<V
     }
     else => fail PacketError.damaged
   }
+}
+
+// The rest is for the claims above, and is never compiled.
+
+// Whether a piece spreads from node to node, or has its border taken.
+spec fn is_heard<Input: Owned, Value: Owned>(pieces: [Piece<Input, Value>], slot: Int) -> Bool {
+  pieces[slot] is :distance(_) | :copy_nearest(_, _) | :between(_) | :leaders(_)
+    or any piece in pieces { piece is :border(field) and field == slot }
 }
 
 // Whether a packet is intact, and starts with another fingerprint than this one.
