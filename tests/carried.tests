@@ -64,3 +64,24 @@ test "a large value arrives" {
   frame = List.filled_by(100_000, at => F64(at) / 7.0)
   expect carried(frame, []) == frame
 }
+
+test "the order of hearing doesn't decide between an old value and a new one" {
+  var recipe = Recipe<Lamp<Int>, Int>.new()
+  look = recipe.copy_nearest(recipe.painted(own_value), recipe.marked(is_collar), cap: 20)
+  plain = Lamp { is_collar: false, value: 0 }
+
+  // Devices 1 and 2 are both beside the collar, and heard it at different times.
+  var collar = Device.new(recipe, look, 0, 0, plain, patience: 1)
+  packets = List.filled_by(2, at => {
+    collar.set_input(Lamp { is_collar: true, value: 7 + at })
+    _ = collar.tick()
+    var relay = Device.new(recipe, look, 0, 1 + at, plain, patience: 1)
+    relay.hear(collar.packet())
+    _ = relay.tick()
+    relay.packet()
+  })
+
+  var device = Device.new(recipe, look, 0, 3, plain, patience: 1)
+  for packet in each(packets, packets.reversed()) { device.hear(packet) }
+  expect device.tick() and device.value() == 7
+}
