@@ -2,7 +2,8 @@
 Patterns that heal themselves, for lights on a costume or tiles on a wall that know only their
 neighbors. You compose a recipe from distances, broadcasts and spaced leaders. The package runs it
 in rounds of messages between neighbors, while you add, remove and rewire nodes. Each node gets a
-value of your own type, and you can ask what is still settling.
+value of your own type, and you can ask what is still settling. Preview a pattern on a *network*,
+and then run it on *devices*, which each keep their own time.
 
 Add it with `stet add DIR lights/patterns`, where DIR is this folder.
 
@@ -87,6 +88,110 @@ fields, so one that has `is_kind(_, :hem)` in place of `is_kind(_, :pin)` answer
   change of leaders can travel any distance, so for them that's every node connected to a change.
 - `changing(field)` lists the nodes that will have news of it in the next round.
 
+## Devices
+A `Device` is one node that runs by itself. Your program carries its bytes, and decides when it
+ticks. Here's the same coat, on a radio that loses every third packet.
+
+```stet
+import bytes { Bytes }
+import lights/patterns { Device, Recipe }
+
+data Light { is_collar: Bool }
+type Color = dark | red | gold
+
+Color is Bytes  // A device's values have to be able to go in a packet.
+
+fn is_collar(light: Light) -> Bool { light.is_collar }
+
+fn main() {
+  var recipe = Recipe<Light, Color>.new()
+  depth = recipe.distance(recipe.marked(is_collar), cap: 20)
+  look = recipe.stripes(depth, width: 2, values: [:red, :gold])
+
+  // On a costume, each light makes just its own device.
+  var coat = List.filled_by(6, id => {
+    Device.new(recipe, look, blank: :dark, id, Light { is_collar: id == 0 }, patience: 3)
+  })
+
+  for moment in 0..60 {
+    for id in 0..6 {
+      _ = coat[id].tick()
+      packet = coat[id].packet()
+      for other in [id - 1, id + 1] {
+        if 0 <= other < 6 and (moment + id) % 3 != 0 {
+          coat[other].hear(packet) catch e { Log.line("light {other}: {e}") }
+        }
+      }
+    }
+  }
+
+  Console.print(coat.map(light => light.value().name).join(" "))  // red red gold gold red red
+}
+```
+
+demo/devices.stet goes on to part two of the lights.
+
+| Call | What it does |
+|-|-|
+| `tick()` | Runs one round, from the device's input and the packets that it holds. Returns whether anything that it works out has changed |
+| `packet()` | The bytes for all its neighbors. Send them after every tick, even one with no change |
+| `hear(packet)` | Holds a packet for the next `patience` ticks, in place of its sender's last |
+| `neighbors()` | The senders whose packets it holds, in order |
+| `set_input(input)`, `value()`, `number(field)`, `is_in(region)` | As on a network. Only a tick changes a field |
+
+`hear` ignores a packet with the device's own id, and one that was made after fewer ticks than the
+one that it holds from that sender. It fails with a `PacketError`, and changes nothing, if a packet
+is `:damaged` (cut short, extended or garbled) or is from an `:other_recipe`. Both whole recipes
+have to be built by the same calls, as for fields. Look, blank and patience may differ.
+
+Once inputs and two-way links stop changing, devices that keep ticking and don't forget their
+neighbors come to rest on a settled network's pattern, at any pace. A device can't see that from
+where it is, so a tick with no change doesn't mean that more news isn't on its way.
+
+### Choosing a patience
+Make it **more than the most ticks that a device can make between two packets that it takes from one
+neighbor**, and add a margin. Say that the slowest light sends every 3 moments, 2 packets in a row
+may be lost, and one may be 6 moments late. The gap can be 3 × 3 + 6 = 15 moments, so a light that
+ticks every moment needs more than 15, and 24 is comfortable.
+
+- With too little, it forgets live neighbors, and the pattern flickers and may never rest.
+- With more, it takes that many ticks to notice that a neighbor has gone. It can take as long to
+  hear one that restarted, whose packets look old until the one that's held is dropped.
+- A patience of 1 suits devices that all hear and then all tick. They match a network round for
+  round.
+
+### Packets
+A packet has 15 bytes of its own at first, and grows a little with the id and the count of ticks.
+Pieces that use only a node's own input and fields add nothing. With one distance, and a cap and id
+from 0 to 65,535, it's at most 24 bytes after a billion ticks, and never over 29.
+
+| Piece | What it adds |
+|-|-|
+| `distance`, `near` | A count of hops, which is 1 byte up to 126, and 3 for 65,535 |
+| `between`, `zones` | Two counts |
+| `copy_nearest` | A count, the source's id and the copied field |
+| `leaders` | A byte, and about 9 for each leader that's passed on |
+| `border` | Its field, unless that's sent already |
+
+Your values are written by Stet's `bytes` format, and arrive exactly, floats bit for bit. (Stet has
+only one NaN.) Numbers, text and collections of them need nothing. A type of your own needs the line
+`Color is Bytes`, with no field skipped. One that contains itself is refused when you compile, since
+a packet could nest it without limit, so use a flat one such as a list of nodes. Code that's generic
+in a device's value asks for `Owned + Copy + Same + Bytes<Anywhere>`.
+
+### Limits
+- **Forgery isn't detected.** The checksum is a CRC-32, which anyone can make. It misses about one
+  in 4 billion packets with several bytes garbled. A forger can make devices show anything, and pass
+  any number or value to your functions. If that matters, sign the packets that you carry.
+- **Each device needs its own id.** Two with one id ignore each other, and a neighbor of both takes
+  them for one, mostly hearing whichever has ticked more. Even far apart, they can confuse
+  `leaders` and `copy_nearest`. Nothing reports this.
+- **Hearing has to go both ways.** A device counts any sender that it hears, and can't tell whether
+  it's heard in turn. While a link stays one-way, news crosses it in just that direction, so the
+  pattern may be one that no network has, such as two leaders side by side.
+- The check of recipes can't see your own values, their type or the arguments that you fill in, so
+  keep those the same on all devices.
+
 ## Good to know
 - **Keep caps and spacings no larger than you need.** Nodes that lose their source count each other
   up to the cap before they report none, which takes that many rounds.
@@ -155,8 +260,21 @@ These hold on a network of any shape, with any ids, after any history of changes
 - To see whether a list, an array, a deque or a map has changed, its size and every one of its items
   are compared, and so are a map's keys.
 
+**Devices** (device.stet, packet.stet, frame.stet)
+- A device's packet with any one byte changed, or cut short, or extended, is refused as damaged.
+- A packet is refused as from another recipe just if it's intact, and has another fingerprint than
+  that of the device's whole recipe. A refused packet leaves the device as it was.
+- A packet that's been read is held for the whole patience, unless it has the device's own id or was
+  made after fewer ticks than the one that's held. No other sender's packet is touched.
+- A tick takes one from each packet's count, and drops just those whose last tick it was.
+  `neighbors` lists the senders of the rest, in order.
+- After a tick, `marked` regions, distances and leaders follow from the device's input and the
+  packets that it held, by the same rules as in a network. Nothing but a tick changes a field.
+- A piece has a place in the packet just if it spreads from node to node, or has its border taken.
+- No bytes make `hear` panic or run for ever. That's proved for the value in demo/devices.stet.
+
 The proofs are about the code that runs, from `marked`, `distance` and `leaders` to `is_in` and
-`number`. They're checked for the types and functions that the demo and the benchmark use, and for
+`number`. They're checked for the types and functions that the demos and the benchmark use, and for
 calls that don't panic.
 
 ## What's only tested
@@ -176,11 +294,18 @@ calls that don't panic.
 - That a field is accepted just by the recipes that it belongs to. Their calls are compared by a
   SHA-256 hash.
 - What `value` returns.
+- That a packet is read as it was written, with your values exact, and how large it is.
+- That devices in step match a network, in every field and in whether a tick reports a change.
+- That devices come to rest on a network's pattern, though packets are lost, late, repeated or
+  garbled and devices restart.
+- That a forged packet can't crash a later tick, or `hear` with other types of value.
+- That packets from different recipes have different fingerprints. Those are 64 bits of the hash.
 
 The tests compose recipes at random, run them on networks of 24 nodes with random damage, and
 compare them with a model that sees the whole network. A few fixed recipes also run on 100 to 1,600
 nodes, with long distances, busy junctions and ids of any size.
 
 ## What's checked at run time
-A cap below 0 or above 2^56, a width, spacing or count below 1, and stripes with no values all
-panic. So does a field from another recipe, whether it's given to a piece, a network or a report.
+A cap below 0 or above 2^56, a width, spacing, count or patience below 1, and stripes with no values
+all panic. So does a field from another recipe, whether it's given to a piece, a network, a device
+or a report.
