@@ -129,7 +129,7 @@ fn main() {
 }
 ```
 
-demo/devices.stet goes on to part two of the lights.
+demo/devices.stet goes on to move two of the lights out of each other's range.
 
 | Call | What it does |
 |-|-|
@@ -270,7 +270,8 @@ These hold on a network of any shape, with any ids, after any history of changes
   `neighbors` lists the senders of the rest, in order.
 - After a tick, `marked` regions, distances and leaders follow from the device's input and the
   packets that it held, by the same rules as in a network. Nothing but a tick changes a field.
-- A piece has a place in the packet just if it spreads from node to node, or has its border taken.
+- The pieces that are chosen for a packet are just those that spread from node to node, or have
+  their border taken. Writing and reading them is only tested.
 - No bytes make `hear` panic or run for ever. That's proved for the value in demo/devices.stet.
 
 The proofs are about the code that runs, from `marked`, `distance` and `leaders` to `is_in` and
