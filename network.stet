@@ -3,6 +3,7 @@
 part proofs/distances, proofs/leaders
 
 import ./contest { Contest, more_hops_reach_too, rank_tells_who, winners_are_well_spaced }
+import ./dwell { Dwell, Wait, next_wait, shown_cell }
 import ./election { beats, covers, is_one_further }
 import ./graph { Graph, NodeError, NodeId }
 import ./message { Cell, Message, Rival, repeats }
@@ -21,19 +22,24 @@ pub type Network<Input: Owned, Value: Owned + Copy + Same> {
   recipe: Recipe<Input, Value>,
   look: Slot,
   blank: Value,
+  dwell: Dwell,
   graph: Graph,
   nodes: Map<NodeId, Node<Input, Value>>,
 
   // The nodes that have something new to go on. Any other would only repeat its last message, so a
   // round skips it.
   awake: Set<NodeId>,
+
+  // The nodes that don't show their look yet. Every round counts for them, awake or not.
+  waits: Map<NodeId, Wait<Value>> = Map(),
 }
   claim every id: NodeId { @nodes.has(id) == @graph.neighbors.has(id) }
   claim every id in @awake { @nodes.has(id) }
+  claim every id, _ in @waits { @nodes.has(id) }
 
   // No call changes the recipe, or what the nodes show of it.
   claim every pub method {
-    identical((@recipe, @look, @blank), old (@recipe, @look, @blank))
+    identical((@recipe, @look, @blank, @dwell), old (@recipe, @look, @blank, @dwell))
   }
 
   // Only a round alters what a node says, so a change can't show early or send news ahead.
@@ -63,16 +69,17 @@ NotSettled is Shown {
 }
 
 // Makes a network with no nodes. Each node will show its value of `look`, or `blank` if it has
-// none.
+// none, once that has been the same for `dwell` rounds.
 pub fn Network.new(
   take recipe: Recipe<Input, Value>,
   look: Paint,
   take blank: Value,
+  dwell: Dwell = 1,
 ) -> Network<Input, Value> {
   claim identical(result.recipe, recipe) and result.nodes.is_empty()
 
   slot = recipe.slot_of(look)
-  Network { recipe, look: slot, blank, graph: Graph.new(), nodes: Map(), awake: Set() }
+  Network { recipe, look: slot, blank, dwell, graph: Graph.new(), nodes: Map(), awake: Set() }
 }
 
 // Adds a node with no links. Until its first round, it's blank and in no region.
@@ -103,6 +110,7 @@ pub fn Network.remove(edit self, id: NodeId) fails NodeError {
 
   @awake.add_all(@graph.remove(id))
   @awake.swap_remove(id)
+  _ = @waits.swap_remove(id)
   _ = @nodes.swap_remove(id)
   prove every other, linked in @graph.neighbors {
     if not @awake.has(other) {
@@ -161,14 +169,15 @@ pub fn Network.step(edit self) {
   claim every id, node in @nodes { (old self).may_say(id, node.message) }
   claim @has_exact_marks()
 
-  // A settled network stays as it is.
-  claim if (old self).is_at_rest() { identical(@nodes, old @nodes) and @is_at_rest() }
+  // Settled fields stay as they are, and so does a settled network.
+  claim if (old self).is_quiet() { identical(@nodes, old @nodes) and @is_quiet() }
+  claim if (old self).is_at_rest() { @is_at_rest() }
 
   @send(@next_changes())
 }
 
-// Runs rounds until one more would change nothing, and returns how many it ran. If it fails, it has
-// still run those rounds, and another call carries on from there.
+// Runs rounds until no more would change a field or what a node shows, and returns how many it ran.
+// If it fails, it has still run those rounds, and another call carries on from there.
 pub fn Network.settle(edit self, max_rounds: Size) -> Size fails NotSettled {
   claim @is_unchanged(old self)
   claim if (old self).is_at_rest() { succeeds and result == 0 and identical(@nodes, old @nodes) }
@@ -182,7 +191,7 @@ pub fn Network.settle(edit self, max_rounds: Size) -> Size fails NotSettled {
     decreases max_rounds - rounds
 
     changes = @next_changes()
-    if changes.is_empty() { break }
+    if changes.is_empty() and @waits.is_empty() { break }
     if rounds >= max_rounds { fail NotSettled { max_rounds } }
     @send(changes)
     rounds += 1
@@ -194,13 +203,14 @@ pub fn Network.settle(edit self, max_rounds: Size) -> Size fails NotSettled {
   rounds
 }
 
-// Whether another round would change nothing.
+// Whether no more rounds would change a field or what a node shows.
 pub fn Network.is_settled(self) -> Bool {
   claim result == @is_at_rest()
   claim if result {
     @has_exact_marks() and @has_exact_distances() and @has_exact_leaders()
   }
 
+  if not @waits.is_empty() { return false }
   for id in @awake {
     invariant every other, node in @nodes { _rest.has(other) or @may_say(other, node.message) }
 
@@ -246,7 +256,7 @@ pub fn Network.neighbors(self, id: NodeId) -> List<NodeId> fails NodeError {
 
 // What a node shows, as of the last round.
 pub fn Network.value(self, id: NodeId) -> Value fails NodeError {
-  @cell(@look, id).value() else @blank
+  shown_cell(@waits.get(id), @cell(@look, id)).value() else @blank
 }
 
 // Whether a node took itself to be in a region, as of the last round.
@@ -288,7 +298,7 @@ fn Network.next_message(self, id: NodeId) -> Message<Value> {
 // The next round's messages, for the nodes that have something different to say.
 fn Network.next_changes(self) -> List<Change<Value>> {
   claim @is_next(result)
-  claim result.is_empty() == @is_at_rest()
+  claim result.is_empty() == @is_quiet()
 
   var changes = List<Change<Value>>()
   for id in @awake {
@@ -305,12 +315,34 @@ fn Network.next_changes(self) -> List<Change<Value>> {
   changes
 }
 
+// The nodes that will be waiting after a round that makes these changes.
+fn Network.next_waits(self, changes: [Change<Value>]) -> Map<NodeId, Wait<Value>> {
+  var waits = Map<NodeId, Wait<Value>>()
+  for id, _ in @waits {
+    if @wait_after(id, @nodes[id].message) is some(wait) { waits[id] = wait }
+  }
+
+  for change in changes {
+    match @wait_after(change.id, change.message) {
+      some(wait) => waits[change.id] = wait
+      none => _ = waits.swap_remove(change.id)
+    }
+  }
+
+  waits
+}
+
+fn Network.wait_after(self, id: NodeId, message: [Cell<Value>]) -> Wait<Value>? {
+  next_wait(@waits.get(id), @nodes[id].message[@look], message[@look], @blank, @dwell)
+}
+
 fn Network.send(edit self, take changes: List<Change<Value>>) {
   proved require @is_next(changes)
   claim if (old changes).is_empty() { identical(@nodes, old @nodes) and @awake.is_empty() }
   claim @is_unchanged(old self)
   claim every id, node in @nodes { (old self).may_say(id, node.message) }
 
+  if @dwell > 1 { @waits = @next_waits(changes) }
   @awake.clear()
   for at, change in take changes {
     invariant @is_unchanged(old self)
@@ -373,8 +405,10 @@ spec fn is_pair(x: NodeId, y: NodeId, a: NodeId, b: NodeId) -> Bool {
   (x == a and y == b) or (x == b and y == a)
 }
 
+spec fn Network.is_at_rest(self) -> Bool { @is_quiet() and @waits.is_empty() }
+
 // Whether the nodes that a round would visit would only repeat their last messages.
-spec fn Network.is_at_rest(self) -> Bool {
+spec fn Network.is_quiet(self) -> Bool {
   every id in @awake { repeats(@next_message(id), @nodes[id].message) }
 }
 

@@ -7,6 +7,7 @@ pub module
 
 import bytes { Anywhere, Bytes }
 import ./device
+import ./dwell
 import ./graph
 import ./message
 import ./network
@@ -32,6 +33,7 @@ pub type PaintKind = recipe.PaintKind
 pub trait Same = same.Same
 
 pub type Network<Input: Owned, Value: Owned + Copy + Same> = network.Network<Input, Value>
+pub type Dwell = dwell.Dwell
 pub type NodeId = graph.NodeId
 pub type NodeError = graph.NodeError
 pub type NotSettled = network.NotSettled

@@ -1,6 +1,6 @@
-// The coat that the tests of devices use. It has stripes by depth from the collar.
+// The coat that the tests of devices and dwells use. It has stripes by depth from the collar.
 import bytes { Anywhere, Bytes }
-import patterns { Device, Hops, Number, Paint, Patience, Recipe, Region, Same }
+import patterns { Device, Dwell, Hops, Network, Number, Paint, Patience, Recipe, Region, Same }
 
 pub type Color = dark | red | gold
 
@@ -19,6 +19,17 @@ pub fn Coat.new(cap: Hops = 20) -> Coat {
   depth = recipe.distance(collar, cap)
   look = recipe.stripes(depth, width: 2, values: [:red, :gold])
   Coat { recipe, collar, depth, look }
+}
+
+// Nodes 10 to 15 in a line, of which 10 is the collar.
+pub fn Coat.network(self, dwell: Dwell) -> Network<Bool, Color> {
+  var lights = Network.new(@recipe, @look, :dark, dwell)
+  for id in 10..=15 {
+    lights.add(id, id == 10)
+    if id > 10 { lights.link(id - 1, id) }
+  }
+
+  lights
 }
 
 pub fn Coat.light(self, id: Int, is_collar: Bool = false, patience: Patience = 1) -> Light {

@@ -1,4 +1,4 @@
-// Tells whether a call refused its field.
+// Tells whether a call refused its field, or another argument.
 import runtime
 import sim
 import tasks
@@ -11,5 +11,11 @@ pub fn is_refused<E: Copy>(call: concurrent fn() fails E) -> Bool {
     return true
   }
 
+  false
+}
+
+pub fn panics<E: Copy>(call: concurrent fn() fails E) -> Bool {
+  sim.allow_panics(1)
+  tasks.isolated(call) catch tasks.StopReport(_) { return true }
   false
 }
