@@ -225,13 +225,21 @@ pub fn Network.is_settled(self) -> Bool {
 // Finds which fields are still settling, and at which nodes.
 pub fn Network.progress(self) -> Progress {
   var changing = List.filled(@recipe.pieces.size, Set<NodeId>())
-  for change in @next_changes() {
+  changes = @next_changes()
+  for change in changes {
     for slot, cell in @nodes[change.id].message {
       if not change.message[slot].repeats(cell) { changing[slot].add(change.id) }
     }
   }
 
-  progress.report(@recipe, @graph, changing)
+  var report = progress.report(@recipe, @graph, changing)
+  if not @waits.is_empty() {
+    // This comes last, since the pieces that build on the look don't wait for it to be shown.
+    next = @next_waits(changes)
+    for id, _ in @waits { report.add_wait(@look, id, is_ending: not next.has(id)) }
+  }
+
+  report
 }
 
 pub fn Network.has(self, id: NodeId) -> Bool { @graph.has(id) }

@@ -62,6 +62,13 @@ internal fn report<Input: Owned, Value: Owned + Copy + Equal>(
   Progress { pieces: activities, fingerprints: recipe.fingerprints }
 }
 
+// Has the look settling at a node that doesn't show it yet, and changing there if the next round
+// ends that wait.
+internal fn Progress.add_wait(edit self, look: Slot, id: NodeId, is_ending: Bool) {
+  @pieces[look].settling.add(id)
+  if is_ending { @pieces[look].changing.add(id) }
+}
+
 // Whether a field, and all that it's built from, has stopped changing at every node.
 pub fn Progress.is_settled<Kind>(self, field: Field<Kind>) -> Bool {
   @of(field).settling.is_empty()
@@ -76,7 +83,8 @@ pub fn Progress.settling<Kind>(self, field: Field<Kind>) -> List<NodeId> {
 }
 
 // The nodes that will have something new to say about a field in the next round, in order. They are
-// the front of a wave that's passing, so they show where the work is now.
+// the front of a wave that's passing, so they show where the work is now. For a network's look,
+// they include those that will show a new value.
 pub fn Progress.changing<Kind>(self, field: Field<Kind>) -> List<NodeId> {
   claim result.is_sorted()
   claim every id: NodeId { result.has(id) == @pieces[field.slot].changing.has(id) }

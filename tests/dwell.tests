@@ -156,6 +156,22 @@ test "a network isn't settled until its lights show their values" {
   expect colors(lights) == "red red gold gold red red" and lights.is_settled()
 }
 
+test "the look is settling where a light waits, and what's built on it isn't" {
+  var coat = Coat.new()
+  edge = coat.recipe.border(coat.look)
+  var lights = coat.network(dwell: 9)
+  run(edit lights, 10)
+  expect colors(lights) == "red red dark dark dark dark"
+  progress = lights.progress()
+  expect progress.settling(coat.look) == [12, 13, 14, 15] and progress.changing(coat.look) == [12]
+  expect not progress.is_settled(coat.look)
+  expect progress.is_settled(coat.depth) and progress.is_settled(edge)
+  expect lights.ids().filter(id => lights.is_in(edge, id)) == [11, 12, 13, 14]
+
+  run(edit lights, 4)
+  expect lights.progress().is_settled(coat.look)
+}
+
 test "a light whose value goes back to the one that it shows has nothing to wait for" {
   coat = Coat.new()
   var light = Network.new(coat.recipe, coat.look, :dark, dwell: Int.max_value())
