@@ -1,6 +1,7 @@
 // Runs one node by itself. Its user carries its packets, and decides when it ticks.
 
 import bytes { Anywhere, Bytes }
+import ./dwell { Dwell, Wait, next_wait, shown_cell }
 import ./frame
 import ./graph { NodeId }
 import ./message { Cell, Message, repeats }
@@ -24,9 +25,11 @@ pub type Device<Input: Owned, Value: Owned + Copy + Same + Bytes<Anywhere>> {
   id: NodeId,
   input: Input,
   patience: Patience,
+  dwell: Dwell,
   ticks: u64 = 0,
   message: Message<Value>,
   held: Map<NodeId, Held<Value>> = Map(),
+  wait: Wait<Value>? = none,
 }
   claim not @held.has(@id)
   claim @layout.recipe == @recipe.history.short()
@@ -34,16 +37,19 @@ pub type Device<Input: Owned, Value: Owned + Copy + Same + Bytes<Anywhere>> {
   // No call changes what the device was made with, apart from its input.
   claim every pub method {
     identical(
-      (@recipe, @layout, @look, @blank, @id, @patience),
-      old (@recipe, @layout, @look, @blank, @id, @patience),
+      (@recipe, @layout, @look, @blank, @id, @patience, @dwell),
+      old (@recipe, @layout, @look, @blank, @id, @patience, @dwell),
     )
   }
 
-  // Only a tick alters a field or the device's packet.
-  claim every pub method except [tick] { identical((@message, @ticks), old (@message, @ticks)) }
+  // Only a tick alters a field, the device's packet or what it shows.
+  claim every pub method except [tick] {
+    identical((@message, @ticks, @wait), old (@message, @ticks, @wait))
+  }
 
 // Makes a device that has heard nothing. Until its first tick, it's blank and in no region. It will
-// show its value of `look`, or `blank` if it has none.
+// show its value of `look`, or `blank` if it has none, once that has been the same for `dwell`
+// ticks.
 pub fn Device.new(
   take recipe: Recipe<Input, Value>,
   look: Paint,
@@ -51,6 +57,7 @@ pub fn Device.new(
   id: NodeId,
   take input: Input,
   patience: Patience,
+  dwell: Dwell = 1,
 ) -> Device<Input, Value> {
   claim identical((result.recipe, result.input), (recipe, input))
   claim result.id == id and result.patience == patience
@@ -60,7 +67,7 @@ pub fn Device.new(
   slot = recipe.slot_of(look)
   layout = Layout.new(recipe)
   message = List.filled(recipe.pieces.size, Cell<Value> {})
-  Device { recipe, layout, look: slot, blank, id, input, patience, message }
+  Device { recipe, layout, look: slot, blank, id, input, patience, dwell, message }
 }
 
 // Changes what the device knows about itself. That shows after the next tick.
@@ -71,13 +78,18 @@ pub fn Device.set_input(edit self, take input: Input) {
 }
 
 // Runs one round, from the device's input and the packets that it holds. Returns whether anything
-// that it works out has changed.
+// that it works out or shows has changed.
 pub fn Device.tick(edit self) -> Bool {
   claim every slot, piece in @recipe.pieces {
     obeys(piece, @id, @input, @message, (old self).heard(), slot)
   }
 
-  claim if result { not repeats(@message, old @message) } else { identical(@message, old @message) }
+  claim if result {
+    not repeats(@message, old @message) or ((old @wait) is not none and @wait is none)
+  } else {
+    identical(@message, old @message)
+  }
+
   claim @ticks == old @ticks + 1 and identical(@input, old @input)
 
   // Each packet has one tick fewer left, and is dropped just if that was its last.
@@ -93,13 +105,18 @@ pub fn Device.tick(edit self) -> Bool {
   heard = @neighbors().map(sender => @held[sender].message[..])
   prove identical(heard[..], @heard())
   message = update(@recipe.pieces, @id, @input, heard)
-  has_changed = not repeats(message, @message)
-  if has_changed { @message = message }
+  has_news = not repeats(message, @message)
+  was_waiting = @wait is not none
+  if @dwell > 1 {
+    @wait = next_wait(@wait, @message[@look], message[@look], @blank, @dwell)
+  }
+
+  if has_news { @message = message }
 
   @ticks += 1
   @held.retain((_, held) => held.ticks_left > 1)
   for _, edit held in @held { held.ticks_left -= 1 }
-  has_changed
+  has_news or (was_waiting and @wait is none)
 }
 
 // The bytes for all the device's neighbors, as of its last tick.
@@ -132,7 +149,7 @@ pub fn Device.neighbors(self) -> List<NodeId> {
 }
 
 // What the device shows, as of its last tick.
-pub fn Device.value(self) -> Value { @message[@look].value() else @blank }
+pub fn Device.value(self) -> Value { shown_cell(@wait, @message[@look]).value() else @blank }
 
 // Whether the device took itself to be in a region, as of its last tick.
 pub fn Device.is_in(self, region: Region) -> Bool {

@@ -32,12 +32,20 @@ pub fn Coat.network(self, dwell: Dwell) -> Network<Bool, Color> {
   lights
 }
 
-pub fn Coat.light(self, id: Int, is_collar: Bool = false, patience: Patience = 1) -> Light {
-  Light.new(@recipe, @look, :dark, id, is_collar, patience)
+pub fn Coat.light(
+  self,
+  id: Int,
+  is_collar: Bool = false,
+  patience: Patience = 1,
+  dwell: Dwell = 1,
+) -> Light {
+  Light.new(@recipe, @look, :dark, id, is_collar, patience, dwell)
 }
 
 // Devices 10 to 15, of which 10 is the collar.
-pub fn Coat.line(self) -> List<Light> { List.filled_by(6, at => @light(10 + at, at == 0)) }
+pub fn Coat.line(self, dwell: Dwell = 1) -> List<Light> {
+  List.filled_by(6, at => @light(10 + at, at == 0, dwell: dwell))
+}
 
 // Each device in a line hears those beside it, and then all tick. The one at `cut` and the one
 // before it don't hear each other. Returns whether any tick reported a change.

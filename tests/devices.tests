@@ -1,7 +1,7 @@
 // What a device makes of the packets that it hears, and when.
 import patterns { Device }
 import ./coats { Coat, Light, step }
-import ./refusals { is_refused }
+import ./refusals { is_refused, panics }
 
 fn colors(line: [Light]) -> Text { line.map(light => light.value().name).join(" ") }
 
@@ -34,6 +34,48 @@ test "a line of devices grows its stripes, and heals after a cut" {
 
     expect (colors(line) == "red red gold dark dark dark") == (round >= 18)
   }
+}
+
+test "a line with a dwell shows what a network does, and sends what it would with none" {
+  coat = Coat.new()
+  var line = coat.line(dwell: 3), lights = coat.network(dwell: 3)
+  var plain = List.filled_by(6, at => Light.new(coat.recipe, coat.look, :dark, 10 + at, at == 0, 1))
+  for round in 1..=40 {
+    cut = if round > 10 { some(3) } else { none }
+    if round == 11 { lights.unlink(12, 13) }
+    _ = step(edit line, cut)
+    _ = step(edit plain, cut)
+    lights.step()
+    for at, light in line {
+      expect light.value() == lights.value(10 + at)
+      expect light.number(coat.depth) == lights.number(coat.depth, 10 + at)
+      expect light.packet() == plain[at].packet()
+    }
+  }
+
+  expect colors(line) == "red red gold dark dark dark"
+}
+
+test "devices with different dwells hear each other" {
+  coat = Coat.new()
+  var line = coat.line(dwell: 3)
+  line[5] = coat.light(15, dwell: 1)
+  for _ in 0..6 { _ = step(edit line) }
+  expect colors(line) == "red red gold gold dark red"
+}
+
+test "a tick reports that a value is shown, and not that one is waiting" {
+  var light = Coat.new().light(10, is_collar: true, dwell: 4)
+  expect List.filled_by(5, _ => (light.tick(), light.value()))
+    == [(true, :dark), (false, :dark), (false, :dark), (true, :red), (false, :red)]
+}
+
+test "a device with a dwell below 1 panics" {
+  coat = Coat.new()
+  dwell = each(1, 0, -1)
+  expect panics(() => {
+    _ = Light.new(coat.recipe, coat.look, :dark, 10, true, 1, dwell)
+  }) == (dwell < 1)
 }
 
 test "a new device is blank, and a new input shows after a tick" {
