@@ -30,8 +30,9 @@ fn Air.new(take trial: Trial, seed: u32, slowest: Int, patience: Int) -> Air {
   air
 }
 
+// The devices' dwells differ, and are all less than the quiet that `expect_rest` waits for.
 fn Air.restart(edit self, id: Int) {
-  @devices[id] = device_for(@trial, id, @patience)
+  @devices[id] = device_for(@trial, id, @patience, dwell: 1 + id.floor_mod(4))
   @paces[id] = 1 + @rng.below(@slowest)
 }
 

@@ -1,5 +1,5 @@
 // Runs a plan on a network and on the model, side by side.
-import patterns { Network, Progress }
+import patterns { Dwell, Network, Progress }
 import random
 import ./model { Answers, World, members }
 import ./plans { AnyField, At, Built, Plan, Tile, build }
@@ -15,10 +15,10 @@ pub data Trial {
   world: World = World {},
 }
 
-pub fn Trial.new(take plan: Plan) -> Trial {
+pub fn Trial.new(take plan: Plan, dwell: Dwell = 1) -> Trial {
   Built { recipe, fields } = build(plan)
   look = fields.find_last_where(field => field is :paint(_)) else panic("a plan needs a paint")
-  Trial { plan, fields, look, wall: Network.new(recipe, fields[look].as_paint(), blank) }
+  Trial { plan, fields, look, wall: Network.new(recipe, fields[look].as_paint(), blank, dwell) }
 }
 
 // What a node has for a field. A user can't read any paint but the look, so that's none here.
@@ -136,8 +136,8 @@ pub fn random_event(edit rng: random.Rng) -> Event {
 }
 
 // A network that is partway through settling.
-pub fn busy_trial(take plan: Plan, edit rng: random.Rng) -> Trial {
-  var trial = Trial.new(plan)
+pub fn busy_trial(take plan: Plan, edit rng: random.Rng, dwell: Dwell = 1) -> Trial {
+  var trial = Trial.new(plan, dwell)
   for id in -2..22 { trial.apply(:put(id, random_tile(edit rng))) }
   for id in -2..21 { trial.apply(:link(id, id + 1)) }
   for _ in 0..30 { trial.apply(random_event(edit rng)) }

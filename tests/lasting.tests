@@ -1,0 +1,153 @@
+// Runs recipes with a dwell through random damage. The model remembers every value that each light
+// has had on a network with no dwell, and looks back over them.
+import patterns { NotSettled }
+import random
+import ./plans { Settings, Spacing, some_plans }
+import ./swarms { Tiled, device_for, readings }
+import ./trials { Event, Trial, blank, busy_trial, random_event, random_tile }
+
+data Memory { values: List<Int> = [], shown: Int = blank }
+
+fn Memory.add(edit self, value: Int, dwell: Spacing) {
+  @values.push(value)
+  if @values.last_items(dwell).count(had => had == value) == dwell { @shown = value }
+}
+
+data Triplets {
+  dwell: Spacing,
+  prompt: Trial,
+  delayed: Trial,
+  devices: Map<Int, Tiled> = Map(),
+  memories: Map<Int, Memory> = Map(),
+}
+
+fn Triplets.apply(edit self, event: Event) {
+  earlier = copy @delayed
+  had_news = not @prompt.wall.is_settled()
+  @prompt.apply(event)
+  @delayed.apply(event)
+  match event {
+    :put(id, tile) => if @devices.has(id) {
+      @devices[id].set_input(tile)
+    } else {
+      @devices[id] = device_for(@prompt, id, patience: 1, @dwell)
+      @memories[id] = Memory {}
+    }
+    :remove(id) => {
+      @devices.swap_remove(id)
+      @memories.swap_remove(id)
+    }
+    :link(_, _) | :unlink(_, _) => {}
+    :round => {
+      for id, edit memory in @memories { memory.add(@prompt.wall.value(id), @dwell) }
+      shows_more = @memories.any((id, memory) => memory.shown != earlier.wall.value(id))
+      expect @tick_all() == (had_news or shows_more)
+    }
+  }
+
+  @expect_memories()
+}
+
+// Returns whether any tick reported a change.
+fn Triplets.tick_all(edit self) -> Bool {
+  packets = Map.of_pairs(@devices.map((id, device) => (id, device.packet())))
+  var has_changed = false
+  for id, edit device in @devices {
+    for sender in @prompt.wall.neighbors(id) { device.hear(packets[sender]) }
+    if device.tick() { has_changed = true }
+  }
+
+  has_changed
+}
+
+fn Triplets.expect_memories(self) {
+  for id, memory in @memories {
+    var expected = @prompt.readings(id)
+    expected[@prompt.look] = if memory.shown == blank { none } else { memory.shown }
+    expect @delayed.readings(id) == expected and readings(@prompt, @devices[id]) == expected
+  }
+
+  waiting = @prompt.wall.ids().filter(id => @memories[id].shown != @prompt.wall.value(id))
+  expect @delayed.wall.is_settled() == (@prompt.wall.is_settled() and waiting.is_empty())
+
+  (report, plain) = (@delayed.wall.progress(), @prompt.wall.progress())
+  for at in 0..@prompt.plan.size {
+    settling = @prompt.settling(plain, at)
+    if at == @prompt.look {
+      expect Set.of(@delayed.settling(report, at)) == Set.of(settling + waiting)
+    } else {
+      expect @delayed.settling(report, at) == settling
+      expect @delayed.changing(report, at) == @prompt.changing(plain, at)
+    }
+  }
+}
+
+test "lights take just the values that last, and nothing else is delayed" (
+  settings: Settings,
+  seed: u32,
+  dwell: Spacing,
+) {
+  var rng = random.new(seed)
+  plan = rng.choice(some_plans(settings, edit rng)) else panic("there are no plans")
+  var all = Triplets { dwell, prompt: Trial.new(plan), delayed: Trial.new(plan, dwell) }
+  for id in -2..22 { all.apply(:put(id, random_tile(edit rng))) }
+  for id in -2..21 { all.apply(:link(id, id + 1)) }
+  for _ in 0..80 {
+    all.apply(if rng.below(3) == 0 { :round } else { random_event(edit rng) })
+  }
+
+  while not all.delayed.wall.is_settled() { all.apply(:round) }
+  all.apply(:round)
+  all.delayed.expect_model()
+}
+
+test "with a dwell, settle runs the rounds that step would, and leaves no scar" (
+  settings: Settings,
+  seed: u32,
+  dwell: Spacing,
+) {
+  var rng = random.new(seed)
+  for plan in some_plans(settings, edit rng) {
+    var trial = busy_trial(plan, edit rng, dwell)
+    var stepped = copy trial, rounds = 0
+    while not stepped.wall.is_settled() {
+      stepped.wall.step()
+      rounds += 1
+    }
+
+    max_rounds = rng.below(rounds + 1)
+    if max_rounds < rounds {
+      expect trial.wall.settle(max_rounds) fails NotSettled { max_rounds }
+      expect trial.wall.settle(1000) == rounds - max_rounds
+    } else {
+      expect trial.wall.settle(max_rounds) == rounds
+    }
+
+    trial.expect_model()
+  }
+}
+
+test "a light shows nothing new once it's reported final, or in a round that wasn't foretold" (
+  settings: Settings,
+  seed: u32,
+  dwell: Spacing,
+) {
+  var rng = random.new(seed)
+  for plan in some_plans(settings, edit rng) {
+    var trial = busy_trial(plan, edit rng, dwell)
+    var finals = Map<Int, Int>()
+    for _ in 0..30 {
+      before = copy trial.wall
+      progress = trial.wall.progress()
+      settling = trial.settling(progress, trial.look)
+      changing = trial.changing(progress, trial.look)
+      expect changing.all(id => settling.has(id))
+      trial.wall.step()
+      for id in trial.wall.ids() {
+        if not settling.has(id) { _ = finals.get_or_insert(id, before.value(id)) }
+        if finals.get(id) is some(final) { expect trial.wall.value(id) == final }
+        expect changing.has(id) or trial.wall.value(id) == before.value(id)
+      }
+    }
+  }
+}
