@@ -1,14 +1,14 @@
 // Runs one node by itself. Its user carries its packets, and decides when it ticks.
 
 import bytes { Anywhere, Bytes }
-import ./dwell { Dwell, Wait, next_wait, shown_cell }
+import ./dwell { Dwell, Wait, due, has_had, needs_no_wait, next_wait, shown_cell, value_in }
 import ./frame
 import ./graph { NodeId }
 import ./message { Cell, Message, repeats }
 import ./node { Slot, has_reading, number_in, obeys, update }
 import ./packet { Layout, Packet, PacketError, is_foreign }
 import ./recipe { Number, Paint, Recipe, Region }
-import ./same { Same }
+import ./same { Same, is_consistent }
 
 // How many of a device's ticks a packet counts in.
 pub type Patience = Int where it >= 1
@@ -32,6 +32,7 @@ pub type Device<Input: Owned, Value: Owned + Copy + Same + Bytes<Anywhere>> {
   wait: Wait<Value>? = none,
 }
   claim not @held.has(@id)
+  claim @dwell > 1 or @wait is none
   claim @layout.recipe == @recipe.history.short()
 
   // No call changes what the device was made with, apart from its input.
@@ -60,7 +61,9 @@ pub fn Device.new(
   dwell: Dwell = 1,
 ) -> Device<Input, Value> {
   claim identical((result.recipe, result.input), (recipe, input))
-  claim result.id == id and result.patience == patience
+  claim result.id == id and result.patience == patience and result.dwell == dwell
+  claim result.look == look.slot and identical(result.blank, blank)
+  claim if is_consistent<Value>() { result.has_had([]) }
   claim result.ticks == 0 and result.held.is_empty()
   claim every cell in result.message { identical(cell, Cell<Value> {}) }
 
@@ -92,6 +95,13 @@ pub fn Device.tick(edit self) -> Bool {
 
   claim @ticks == old @ticks + 1 and identical(@input, old @input)
 
+  // Every tick counts toward the dwell, and one that shows a new value says so.
+  claim every past: List<Value> {
+    if (old self).has_had(past) { @has_had(past + [value_in(@look_cell(), @blank)]) }
+  }
+
+  claim result or identical(@shown(), (old self).shown())
+
   // Each packet has one tick fewer left, and is dropped just if that was its last.
   claim every sender: NodeId {
     @held.has(sender) == ((old @held).get(sender) is some(before) and before.ticks_left > 1)
@@ -108,10 +118,14 @@ pub fn Device.tick(edit self) -> Bool {
   has_news = not repeats(message, @message)
   was_waiting = @wait is not none
   if @dwell > 1 {
-    @wait = next_wait(@wait, @message[@look], message[@look], @blank, @dwell)
+    now = if has_news { message[@look] } else { @message[@look] }
+    @wait = next_wait(@wait, @message[@look], now, @blank, @dwell)
   }
 
   if has_news { @message = message }
+  proof if @dwell == 1 {
+    needs_no_wait((old self).look_cell(), @look_cell(), @blank, 1)
+  }
 
   @ticks += 1
   @held.retain((_, held) => held.ticks_left > 1)
@@ -149,7 +163,14 @@ pub fn Device.neighbors(self) -> List<NodeId> {
 }
 
 // What the device shows, as of its last tick.
-pub fn Device.value(self) -> Value { shown_cell(@wait, @message[@look]).value() else @blank }
+pub fn Device.value(self) -> Value {
+  claim identical(result, @shown())
+  claim every past: List<Value> {
+    if @has_had(past) { result.is_same(due(past, @blank, @dwell)) }
+  }
+
+  shown_cell(@wait, @message[@look]).value() else @blank
+}
 
 // Whether the device took itself to be in a region, as of its last tick.
 pub fn Device.is_in(self, region: Region) -> Bool {
@@ -166,6 +187,17 @@ pub fn Device.number(self, field: Number) -> Int? {
 }
 
 // The rest is for the claims above, and is never compiled.
+
+// Whether the device is as it should be, if it has had these values after its ticks so far.
+spec fn Device.has_had(self, past: [Value]) -> Bool {
+  has_had(@wait, @look_cell(), past, @blank, @dwell)
+}
+
+spec fn Device.shown(self) -> Value {
+  value_in(if @wait is some(wait) { wait.shown } else { @look_cell() }, @blank)
+}
+
+spec fn Device.look_cell(self) -> Cell<Value> { @message.get(@look) else Cell {} }
 
 spec fn Device.heard(self) -> [[Cell<Value>]] {
   @held.keys().sorted().map(sender => @held[sender].message[..])

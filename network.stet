@@ -3,7 +3,9 @@
 part proofs/distances, proofs/leaders
 
 import ./contest { Contest, more_hops_reach_too, rank_tells_who, winners_are_well_spaced }
-import ./dwell { Dwell, Wait, next_wait, shown_cell }
+import ./dwell {
+  Dwell, Wait, counts_round, due, has_had, needs_no_wait, next_wait, shown_cell, value_in,
+}
 import ./election { beats, covers, is_one_further }
 import ./graph { Graph, NodeError, NodeId }
 import ./message { Cell, Message, Rival, repeats }
@@ -13,7 +15,7 @@ import ./node {
 }
 import ./progress { Progress }
 import ./recipe { Number, Paint, Recipe, Region }
-import ./same { Same }
+import ./same { Same, is_consistent }
 
 type Node<Input: Owned, Value: Owned> { input: Input, message: Message<Value> }
 type Change<Value: Owned> { id: NodeId, message: Message<Value> }
@@ -35,14 +37,14 @@ pub type Network<Input: Owned, Value: Owned + Copy + Same> {
 }
   claim every id: NodeId { @nodes.has(id) == @graph.neighbors.has(id) }
   claim every id in @awake { @nodes.has(id) }
-  claim every id, _ in @waits { @nodes.has(id) }
+  claim every id, _ in @waits { @nodes.has(id) and @dwell > 1 }
 
   // No call changes the recipe, or what the nodes show of it.
   claim every pub method {
     identical((@recipe, @look, @blank, @dwell), old (@recipe, @look, @blank, @dwell))
   }
 
-  // Only a round alters what a node says, so a change can't show early or send news ahead.
+  // Only a round alters what a node says or shows, so a change can't show early or send news ahead.
   claim every pub method except [step, settle, outlast_cap, outlast_election] {
     @keeps_messages(old self)
   }
@@ -77,6 +79,7 @@ pub fn Network.new(
   dwell: Dwell = 1,
 ) -> Network<Input, Value> {
   claim identical(result.recipe, recipe) and result.nodes.is_empty()
+  claim result.look == look.slot and identical(result.blank, blank) and result.dwell == dwell
 
   slot = recipe.slot_of(look)
   Network { recipe, look: slot, blank, dwell, graph: Graph.new(), nodes: Map(), awake: Set() }
@@ -91,6 +94,7 @@ pub fn Network.add(edit self, id: NodeId, take input: Input) fails NodeError {
     every cell in said(@nodes, id) { identical(cell, Cell<Value> {}) }
   }
 
+  claim if succeeds and is_consistent<Value>() { @has_had(id, []) }
   claim @keeps_inputs(old self, but: id)
   claim every x: NodeId, y: NodeId { @graph.links(x, y) == (old @graph).links(x, y) }
 
@@ -169,6 +173,13 @@ pub fn Network.step(edit self) {
   claim every id, node in @nodes { (old self).may_say(id, node.message) }
   claim @has_exact_marks()
 
+  // Every round counts toward every node's dwell, even one that skips the node.
+  claim every id, _ in @nodes {
+    every past: List<Value> {
+      if (old self).has_had(id, past) { @has_had(id, past + [value_in(@look_at(id), @blank)]) }
+    }
+  }
+
   // Settled fields stay as they are, and so does a settled network.
   claim if (old self).is_quiet() { identical(@nodes, old @nodes) and @is_quiet() }
   claim if (old self).is_at_rest() { @is_at_rest() }
@@ -224,6 +235,8 @@ pub fn Network.is_settled(self) -> Bool {
 
 // Finds which fields are still settling, and at which nodes.
 pub fn Network.progress(self) -> Progress {
+  claim every id, _ in @waits { result.is_settling(@look, id) }
+
   var changing = List.filled(@recipe.pieces.size, Set<NodeId>())
   changes = @next_changes()
   for change in changes {
@@ -264,6 +277,18 @@ pub fn Network.neighbors(self, id: NodeId) -> List<NodeId> fails NodeError {
 
 // What a node shows, as of the last round.
 pub fn Network.value(self, id: NodeId) -> Value fails NodeError {
+  claim fails == not @has(id)
+  claim if succeeds {
+    every past: List<Value> {
+      if @has_had(id, past) { result.is_same(due(past, @blank, @dwell)) }
+    }
+  }
+
+  // No node is left on an old value, once the network has settled or if it has no dwell.
+  claim if succeeds and (@is_at_rest() or @dwell == 1) {
+    identical(result, value_in(@look_at(id), @blank))
+  }
+
   shown_cell(@waits.get(id), @cell(@look, id)).value() else @blank
 }
 
@@ -325,12 +350,27 @@ fn Network.next_changes(self) -> List<Change<Value>> {
 
 // The nodes that will be waiting after a round that makes these changes.
 fn Network.next_waits(self, changes: [Change<Value>]) -> Map<NodeId, Wait<Value>> {
+  claim every id, _ in result { @nodes.has(id) }
+  claim if changes.is_empty() and @waits.is_empty() { result.is_empty() }
+  claim @counts_changes(changes, result)
+
   var waits = Map<NodeId, Wait<Value>>()
   for id, _ in @waits {
+    invariant every other, _ in waits { @waits.has(other) and not _rest.has(other) }
+    invariant every other, _ in @waits {
+      _rest.has(other) or @counts(other, waits.get(other), said(@nodes, other))
+    }
+
     if @wait_after(id, @nodes[id].message) is some(wait) { waits[id] = wait }
   }
 
-  for change in changes {
+  prove every id, _ in @nodes { @counts(id, waits.get(id), said(@nodes, id)) } by {
+    needs_no_wait(@look_at(id), @look_at(id), @blank, @dwell)
+  }
+
+  for at, change in changes {
+    invariant @counts_changes(changes[..at], waits)
+
     match @wait_after(change.id, change.message) {
       some(wait) => waits[change.id] = wait
       none => _ = waits.swap_remove(change.id)
@@ -341,12 +381,16 @@ fn Network.next_waits(self, changes: [Change<Value>]) -> Map<NodeId, Wait<Value>
 }
 
 fn Network.wait_after(self, id: NodeId, message: [Cell<Value>]) -> Wait<Value>? {
+  claim @nodes.has(id) and @counts(id, result, message)
+
   next_wait(@waits.get(id), @nodes[id].message[@look], message[@look], @blank, @dwell)
 }
 
 fn Network.send(edit self, take changes: List<Change<Value>>) {
   proved require @is_next(changes)
   claim if (old changes).is_empty() { identical(@nodes, old @nodes) and @awake.is_empty() }
+  claim if (old changes).is_empty() and (old @waits).is_empty() { @waits.is_empty() }
+  claim every id, _ in @nodes { (old self).counts(id, @waits.get(id), said(@nodes, id)) }
   claim @is_unchanged(old self)
   claim every id, node in @nodes { (old self).may_say(id, node.message) }
 
@@ -356,6 +400,10 @@ fn Network.send(edit self, take changes: List<Change<Value>>) {
     invariant @is_unchanged(old self)
     invariant every id: NodeId { @nodes.has(id) == (old @nodes).has(id) }
     invariant every id in @awake { @nodes.has(id) }
+    invariant every id, node in @nodes {
+      identical(node.message[..], said_after(old @nodes, (old changes)[..at], id))
+    }
+
     invariant every id, node in @nodes {
       (old self).may_say(id, node.message)
         or any later in at..(old changes).size { (old changes)[later].id == id }
@@ -372,6 +420,12 @@ fn Network.send(edit self, take changes: List<Change<Value>>) {
 
     @awake.add_all(@graph.neighbors[change.id])
     @nodes[change.id].message = change.message
+  }
+
+  prove every id, _ in @nodes { (old self).counts(id, @waits.get(id), said(@nodes, id)) } by {
+    if @dwell == 1 {
+      needs_no_wait((old self).look_at(id), @look_at(id), @blank, 1)
+    }
   }
 
   prove every id, linked in @graph.neighbors {
@@ -395,10 +449,12 @@ spec fn Network.keeps_inputs(self, before: Network<Input, Value>, but: NodeId?) 
   every id: NodeId { id == but or identical(@input_of(id), before.input_of(id)) }
 }
 
-// Whether each node that was there before, and still is, has the same last message.
+// Whether each node that was there before, and still is, has the same last message and wait.
 spec fn Network.keeps_messages(self, before: Network<Input, Value>) -> Bool {
   every id, node in @nodes {
-    if before.nodes.get(id) is some(earlier) { identical(node.message, earlier.message) }
+    if before.nodes.get(id) is some(earlier) {
+      identical(node.message, earlier.message) and identical(@waits.get(id), before.waits.get(id))
+    }
   }
 }
 
@@ -411,6 +467,37 @@ spec fn Network.is_unchanged(self, before: Network<Input, Value>) -> Bool {
 
 spec fn is_pair(x: NodeId, y: NodeId, a: NodeId, b: NodeId) -> Bool {
   (x == a and y == b) or (x == b and y == a)
+}
+
+// Whether a node is as it should be, if it has had these values after its rounds so far.
+spec fn Network.has_had(self, id: NodeId, past: [Value]) -> Bool {
+  has_had(@waits.get(id), @look_at(id), past, @blank, @dwell)
+}
+
+spec fn Network.look_at(self, id: NodeId) -> Cell<Value> {
+  said(@nodes, id).get(@look) else Cell {}
+}
+
+// Whether a node's next wait is right for its next message.
+spec fn Network.counts(self, id: NodeId, next: Wait<Value>?, message: [Cell<Value>]) -> Bool {
+  counts_round(@waits.get(id), @look_at(id), next, message.get(@look) else Cell {}, @blank, @dwell)
+}
+
+spec fn Network.counts_changes(
+  self,
+  changes: [Change<Value>],
+  next: Map<NodeId, Wait<Value>>,
+) -> Bool {
+  every id, _ in @nodes { @counts(id, next.get(id), said_after(@nodes, changes, id)) }
+}
+
+spec fn said_after<Input: Owned, Value: Owned>(
+  nodes: Map<NodeId, Node<Input, Value>>,
+  changes: [Change<Value>],
+  id: NodeId,
+) -> [Cell<Value>] {
+  change = changes.last() else return said(nodes, id)
+  if change.id == id { change.message } else { said_after(nodes, changes[..changes.size - 1], id) }
 }
 
 spec fn Network.is_at_rest(self) -> Bool { @is_quiet() and @waits.is_empty() }

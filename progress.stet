@@ -65,6 +65,11 @@ internal fn report<Input: Owned, Value: Owned + Copy + Equal>(
 // Has the look settling at a node that doesn't show it yet, and changing there if the next round
 // ends that wait.
 internal fn Progress.add_wait(edit self, look: Slot, id: NodeId, is_ending: Bool) {
+  claim every slot: Int, other: NodeId {
+    @is_settling(slot, other)
+      == ((old self).is_settling(slot, other) or (slot == look and other == id))
+  }
+
   @pieces[look].settling.add(id)
   if is_ending { @pieces[look].changing.add(id) }
 }
@@ -140,6 +145,10 @@ fn reach<Input: Owned, Value: Owned>(piece: Piece<Input, Value>) -> Int {
 }
 
 // The rest is for the claims above, and is never compiled.
+
+internal spec fn Progress.is_settling(self, slot: Int, id: NodeId) -> Bool {
+  @pieces.get(slot) is some(activity) and activity.settling.has(id)
+}
 
 spec fn allows_for<Input: Owned, Value: Owned>(
   settling: Set<NodeId>,

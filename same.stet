@@ -7,6 +7,18 @@ import type_parts { Array }
 // A record with private fields can let them be seen, with the line `Color is Same { may read }`.
 pub trait Same: Equal reads { is_same(self, other: Self) -> Bool uses nothing }
 
+// Whether each value is the same as itself, and two that are the same match the same others. A
+// record with a NaN in a private field isn't even the same as itself.
+pub spec fn is_consistent<T: Same>() -> Bool {
+  (every a: T { a.is_same(a) }) and every a: T, b: T, c: T {
+    if a.is_same(b) { a.is_same(c) == b.is_same(c) }
+  }
+}
+
+pub proof fn numbers_are_consistent() {
+  claim is_consistent<Int>() and is_consistent<F32>() and is_consistent<F64>()
+}
+
 F64 is Same {
   fn is_same(self, other: Self) -> Bool { @bits() == other.bits() }
 }
