@@ -186,3 +186,29 @@ test "a network with a dwell below 1 panics" {
   dwell = each(1, 0, -1)
   expect panics(() => { _ = Network.new(coat.recipe, coat.look, :dark, dwell) }) == (dwell < 1)
 }
+
+// This is the advice in README.md.
+test "on a strip, a dwell of the width plus 2 hides every passing stripe" {
+  width = each(1..=8)
+  for id, changes in changes_after_cut(length: 60, width, dwell: width + 2) {
+    expect if id < 20 { changes.is_empty() } else { changes is [(_, :dark)] }
+  }
+}
+
+test "a passing stripe lasts for its width, rounded up to an even number" {
+  width = each(2..=8)
+  longest = width.round_up(2)
+  expect changes_after_cut(length: 60, width, dwell: longest).any(changes => changes.size > 1)
+  expect changes_after_cut(length: 60, width, dwell: longest + 1).all(changes => changes.size <= 1)
+}
+
+// Its field is private, so it's compared by `==`.
+type Sealed { level: F64 }
+
+test "a value that isn't the same as itself never lasts, but having no look does" {
+  (lit, odd) = (Sealed { level: 1.0 }, Sealed { level: nan })
+  expect shown<Sealed>([odd, odd, odd], lit, 1).all(value => value.level.is_nan())
+  expect shown<Sealed>([odd, odd, odd], lit, 2) == [lit, lit, lit]
+  expect shown<Sealed>([lit, lit, none, none], odd, 2).map(value => value.level.is_nan())
+    == [true, false, false, true]
+}
