@@ -289,7 +289,11 @@ pub fn Network.value(self, id: NodeId) -> Value fails NodeError {
     identical(result, value_in(@look_at(id), @blank))
   }
 
-  shown_cell(@waits.get(id), @cell(@look, id)).value() else @blank
+  look = @cell(@look, id)
+
+  // Callers read every node in every round, so this spares a lookup when none is waiting.
+  if @waits.is_empty() { return look.value() else @blank }
+  shown_cell(@waits.get(id), look).value() else @blank
 }
 
 // Whether a node took itself to be in a region, as of the last round.
