@@ -88,6 +88,43 @@ fields, so one that has `is_kind(_, :hem)` in place of `is_kind(_, :pin)` answer
   change of leaders can travel any distance, so for them that's every node connected to a change.
 - `changing(field)` lists the nodes that will have news of it in the next round.
 
+## Stopping flicker
+While a pattern heals, a light's value can change many times. Give a network or a device a *dwell*,
+and a light takes a value only once it has had the same one after each of its last `dwell` rounds,
+or ticks. Until then it goes on showing what it showed. A dwell is at least 1, which is the default.
+
+```stet
+var coat = Network.new(recipe, look, blank: :dark, dwell: 3)
+var light = Device.new(recipe, look, blank: :dark, id, input, patience: 1, dwell: 3)
+```
+
+With that, the lights beyond the broken wire in the first example keep their stripes until they go
+dark, 19 or 20 rounds later.
+
+- Only `value` is delayed. Numbers, regions, packets and the pieces that build on the look aren't.
+- Having no look counts as having the blank. A new light shows the blank, and its first value waits
+  like any other. Changing an input or a link doesn't start the count again, unless it changes the
+  value. A NaN is the same as a NaN, and 0.0 isn't the same as -0.0.
+- `settle` and `is_settled` wait for the lights to show their values, so allow `dwell - 1` more
+  rounds. In a report, the look is settling where a light waits, and changing where one is about to
+  show a new value. Other fields are reported as they are with no dwell.
+- A device's `tick` reports a change when it shows a new value, but not while one is only waiting.
+  So keep ticking after a tick with no change.
+
+### Choosing a dwell for stripes
+Make it **the width of a stripe plus 2**. Lights that lose their source count up by 2 in every
+second round, so a passing stripe lasts for its width, rounded up to an even number, and the dwell
+has to be more than that. For a width of 3 that's 5, and for an even width, 1 less will do. Each
+light that's cut off from a strip then changes just once, to the blank.
+
+- If a color comes twice in a row in your values, count those stripes as one wide one.
+- On a loop or a wall, a part that's cut off at two different depths can pause in its count, and
+  show a passing stripe. Only a longer dwell hides that.
+- A device counts its own ticks. If news can take several of them to cross a link, multiply by that
+  many.
+- Keep it no larger than you need. Every real change shows `dwell - 1` rounds late, and a value that
+  never lasts that long, as in a fast animation, is never shown.
+
 ## Devices
 A `Device` is one node that runs by itself. Your program carries its bytes, and decides when it
 ticks. Here's the same coat, on a radio that loses every third packet.
@@ -133,7 +170,7 @@ demo/devices.stet goes on to move two of the lights out of each other's range.
 
 | Call | What it does |
 |-|-|
-| `tick()` | Runs one round, from the device's input and the packets that it holds. Returns whether anything that it works out has changed |
+| `tick()` | Runs one round, from the device's input and the packets that it holds. Returns whether anything that it works out or shows has changed |
 | `packet()` | The bytes for all its neighbors. Send them after every tick, even one with no change |
 | `hear(packet)` | Holds a packet for the next `patience` ticks, in place of its sender's last |
 | `neighbors()` | The senders whose packets it holds, in order |
@@ -142,7 +179,7 @@ demo/devices.stet goes on to move two of the lights out of each other's range.
 `hear` ignores a packet with the device's own id, and one that was made after fewer ticks than the
 one that it holds from that sender. It fails with a `PacketError`, and changes nothing, if a packet
 is `:damaged` (cut short, extended or garbled) or is from an `:other_recipe`. Both whole recipes
-have to be built by the same calls, as for fields. Look, blank and patience may differ.
+have to be built by the same calls, as for fields. Look, blank, patience and dwell may differ.
 
 Once inputs and two-way links stop changing, devices that keep ticking and don't forget their
 neighbors come to rest on a settled network's pattern, at any pace. A device can't see that from
@@ -195,7 +232,6 @@ in a device's value asks for `Owned + Copy + Same + Bytes<Anywhere>`.
 ## Good to know
 - **Keep caps and spacings no larger than you need.** Nodes that lose their source count each other
   up to the cap before they report none, which takes that many rounds.
-- A field can flicker while it heals. If that matters, show a node's old value until it's final.
 - **The bands of `zones` drift back toward the middle one behind a landmark.** That suits the long
   way round a loop, but on a line with landmarks at 8 and 13, three zones read
   `1110000000112222211111`. To get `--------001122--------`, mask them with the route:
@@ -206,13 +242,14 @@ in a device's value asks for `Owned + Copy + Same + Bytes<Anywhere>`.
   a number from a function, mask it first: `shade(only_in(depth, outside(sources)), f)`.
 - A value can be of any type that has `==`. Its floats are compared by their bits to see whether it
   changed, so a NaN settles like any other, in a List, a Map or a Deque too. But a record with
-  private fields is compared by `==`, and a NaN in one can keep a network unsettled. Declare such a
-  record as `data`, or write `Color is patterns.Same { may read }`. The limit covers a library's
-  records too, such as a SortedMap. Code that's generic in a network's value, or in a part of it,
-  asks for `Owned + Copy + Same`.
-- A round visits only the nodes that have news. In bench/main.stet, a wall of 10,000 tiles grows its
-  pattern in about 0.2 s (200 rounds). One of 100,000 takes 2.5 s (630 rounds), and 22 s to forget
-  a lost source whose cap is 632.
+  private fields is compared by `==`, and a NaN in one can keep a network unsettled, and never
+  lasts for a dwell above 1. Declare such a record as `data`, or write
+  `Color is patterns.Same { may read }`. The limit covers a library's records too, such as a
+  SortedMap. Code that's generic in a network's value, or in a part of it, asks for
+  `Owned + Copy + Same`.
+- A round visits only the nodes that have news, or are waiting out a dwell. In bench/main.stet, a
+  wall of 10,000 tiles grows its pattern in about 0.2 s (200 rounds). One of 100,000 takes 2.5 s
+  (630 rounds), and 22 s to forget a lost source whose cap is 632.
 
 ## What's proved
 These hold on a network of any shape, with any ids, after any history of changes and rounds.
@@ -238,27 +275,38 @@ These hold on a network of any shape, with any ids, after any history of changes
 **Settling**
 - Whenever `settle` returns or the network's `is_settled` is true, every `marked` region, distance
   and choice of leaders is right in those ways, for its sources or candidates as they then are.
-- From then on, rounds change no field at any node, until you change the network.
+- Every node then shows its look, or the blank if it has none, whatever the dwell.
+- From then on, rounds change no field or value at any node, until you change the network.
 - `settle` fails just when it leaves the network unsettled.
 
 **Reports** (progress.stet)
 - The list of fields that `progress` follows for a piece has every one that it reads at its own
   node.
 - `settling` has every node within a piece's cap, however large, of one where the report found news
-  of that piece, or where a field on that list is settling. For leaders, that's any distance.
+  of that piece, or where a field on that list is settling. For leaders, that's any distance. A wait
+  for a dwell doesn't spread in that way, but the look is settling at every node that's waiting.
 - `settling` and `changing` list their nodes in order. So do the network's `ids` and `neighbors`,
   which have just the nodes that exist, or are linked.
 
 **Changes**
 - `add`, `remove`, `link`, `unlink` and `set_input` change the nodes, links and inputs that they
   name, and no others. Rounds change none. Links go both ways, between nodes that exist.
-- A change alters no field until the next round, and a new node starts with none.
+- A change alters no field or value until the next round, and a new node starts with no field.
 - A change is refused just when it names a missing node or adds one twice, and then it changes
   nothing.
 
 **Values** (same.stet)
 - To see whether a list, an array, a deque or a map has changed, its size and every one of its items
   are compared, and so are a map's keys.
+
+**Dwells** (dwell.stet)
+- After any changes and any calls of `step` or `tick`, `value` gives the latest value that the light
+  has had for a whole dwell in a row, or the blank if there's been none. So it never takes one that
+  hasn't lasted, and always takes one that has. A node that's added again starts afresh.
+- That's for any type whose values are each the same as themselves, and where two that are the same
+  match the same others. That Int, F32 and F64 are such types is proved too.
+- With a dwell of 1, a network's node always shows its look, or the blank if it has none.
+- A tick that reports no change leaves the device showing what it did.
 
 **Devices** (device.stet, packet.stet, frame.stet)
 - A device's packet with any one byte changed, or cut short, or extended, is refused as damaged.
@@ -285,7 +333,7 @@ calls that don't panic.
 - That the whole network comes to rest, so that `settle` returns. Even for leaders, the proof says
   who leads, and not that their messages stop changing.
 - That `settle` runs the same rounds as `step`, counts them truly, and doesn't give up before
-  `max_rounds`. The numbers of rounds above are proved for calls of `step`.
+  `max_rounds`. The numbers of rounds above, and dwells, are proved for calls of `step`.
 - That `progress` finds all the news, and that no change goes further than it allows for, so that
   what it calls final never changes while the rest of the network is settling.
 - That news of any piece moves at most one hop in a round, and that skipping quiet nodes can't be
@@ -294,9 +342,11 @@ calls that don't panic.
   values is always shown, and that one with a NaN comes to rest.
 - That a field is accepted just by the recipes that it belongs to. Their calls are compared by a
   SHA-256 hash.
-- What `value` returns.
+- That a dwell changes no field, packet or report, apart from the look's, and the advice on choosing
+  one for a strip. The advice for devices at different paces is only an estimate.
 - That a packet is read as it was written, with your values exact, and how large it is.
-- That devices in step match a network, in every field and in whether a tick reports a change.
+- That devices in step match a network, in every field and in what they show, and that some tick
+  reports a change just when the network's round makes one.
 - That devices come to rest on a network's pattern, though packets are lost, late, repeated or
   garbled and devices restart.
 - That a forged packet can't crash a later tick, or `hear` with other types of value.
@@ -307,6 +357,6 @@ compare them with a model that sees the whole network. A few fixed recipes also 
 nodes, with long distances, busy junctions and ids of any size.
 
 ## What's checked at run time
-A cap below 0 or above 2^56, a width, spacing, count or patience below 1, and stripes with no values
-all panic. So does a field from another recipe, whether it's given to a piece, a network, a device
-or a report.
+A cap below 0 or above 2^56, a width, spacing, count, patience or dwell below 1, and stripes with no
+values all panic. So does a field from another recipe, whether it's given to a piece, a network, a
+device or a report.

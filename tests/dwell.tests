@@ -212,3 +212,22 @@ test "a value that isn't the same as itself never lasts, but having no look does
   expect shown<Sealed>([lit, lit, none, none], odd, 2).map(value => value.level.is_nan())
     == [true, false, false, true]
 }
+
+test "a passing stripe can last longer on a part that's cut off at two different depths" {
+  var recipe = Recipe<Int, Color>.new()
+  look = recipe.stripes(recipe.distance(recipe.marked(is_first), 60), 3, [:red, :gold])
+  var ring = Network.new(recipe, look, :dark, dwell: 5)
+  for id in 0..60 { ring.add(id, id) }
+  for id in 0..60 { ring.link(id, (id + 1) % 60) }
+  _ = ring.settle(100)
+  ring.unlink(0, 1)
+  ring.unlink(40, 41)
+  var values: List<Color> = [ring.value(40)]
+  while not ring.is_settled() {
+    ring.step()
+    values.push(ring.value(40))
+  }
+
+  values.dedup()
+  expect values == [:red, :gold, :dark]
+}
