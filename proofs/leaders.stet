@@ -348,6 +348,7 @@ proof fn all_have_had_a_turn<Input: Owned, Value: Owned + Copy + Same>(
 
   // Even the worst rank's turn has started.
   prove every id, _ in network.nodes { network.is_member(slot, id) == contest.wins(id) } by {
+    // No turn starts later than the spacing times the number of nodes.
     turns_are_in_order(contest, contest.rank(id), id)
   }
 
