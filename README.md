@@ -252,7 +252,9 @@ in a device's value asks for `Owned + Copy + Same + Bytes<Anywhere>`.
   (630 rounds), and 22 s to forget a lost source whose cap is 632.
 
 ## What's proved
-These hold on a network of any shape, with any ids, after any history of changes and rounds.
+These hold on a network of any shape, with any ids, after any history of changes and rounds. The
+proofs are about the code that runs, for calls that don't panic. They're checked with a few sample
+types of input and value, such as Int, and not with your own types or functions.
 
 **Sources.** After any round, a `marked` region is just the nodes whose input passes its test.
 
@@ -280,11 +282,11 @@ These hold on a network of any shape, with any ids, after any history of changes
 - `settle` fails just when it leaves the network unsettled.
 
 **Reports** (progress.stet)
-- The list of fields that `progress` follows for a piece has every one that it reads at its own
-  node.
-- `settling` has every node within a piece's cap, however large, of one where the report found news
-  of that piece, or where a field on that list is settling. For leaders, that's any distance. A wait
-  for a dwell doesn't spread in that way, but the look is settling at every node that's waiting.
+- Where a report finds news of a field, it has that field settling at every node within the piece's
+  cap, or at any distance for leaders. Finding the news is only tested.
+- It does the same around the nodes where a field that the piece reads is settling, unless that's
+  just a wait for a dwell. No field that a piece reads at its own node is overlooked.
+- The look is settling at every light that's waiting out its dwell.
 - `settling` and `changing` list their nodes in order. So do the network's `ids` and `neighbors`,
   which have just the nodes that exist, or are linked.
 
@@ -303,28 +305,26 @@ These hold on a network of any shape, with any ids, after any history of changes
 - After any changes and any calls of `step` or `tick`, `value` gives the latest value that the light
   has had for a whole dwell in a row, or the blank if there's been none. So it never takes one that
   hasn't lasted, and always takes one that has. A node that's added again starts afresh.
-- That's for any type whose values are each the same as themselves, and where two that are the same
-  match the same others. That Int, F32 and F64 are such types is proved too.
+- That assumes that values compare sensibly: each is the same as itself, and two that are the same
+  as a third are the same as each other. Int, F32 and F64 are proved to. A record with a NaN in a
+  private field doesn't.
 - With a dwell of 1, a network's node always shows its look, or the blank if it has none.
 - A tick that reports no change leaves the device showing what it did.
 
 **Devices** (device.stet, packet.stet, frame.stet)
 - A device's packet with any one byte changed, or cut short, or extended, is refused as damaged.
-- A packet is refused as from another recipe just if it's intact, and has another fingerprint than
-  that of the device's whole recipe. A refused packet leaves the device as it was.
-- A packet that's been read is held for the whole patience, unless it has the device's own id or was
-  made after fewer ticks than the one that's held. No other sender's packet is touched.
-- A tick takes one from each packet's count, and drops just those whose last tick it was.
-  `neighbors` lists the senders of the rest, in order.
+- A packet is refused as from another recipe just if it's intact, and the hash of the recipe that it
+  carries isn't the device's. A refused packet leaves the device as it was.
+- A packet that's accepted takes the place of its sender's last, unless it has the device's own id
+  or was made after fewer ticks. No other sender's packet is touched. That a good packet is accepted
+  is only tested.
+- A packet is held for exactly `patience` ticks, unless it's replaced. `neighbors` lists the senders
+  of those that are held, in order.
 - After a tick, `marked` regions, distances and leaders follow from the device's input and the
   packets that it held, by the same rules as in a network. Nothing but a tick changes a field.
-- The pieces that are chosen for a packet are just those that spread from node to node, or have
-  their border taken. Writing and reading them is only tested.
+- The fields that are chosen to go in a packet are just those that spread from node to node, or are
+  given to `border`.
 - No bytes make `hear` panic or run for ever. That's proved for the value in demo/devices.stet.
-
-The proofs are about the code that runs, from `marked`, `distance` and `leaders` to `is_in` and
-`number`. They're checked for the types and functions that the demos and the benchmark use, and for
-calls that don't panic.
 
 ## What's only tested
 - What all the other pieces settle to, and that damage leaves no trace in them. That includes
@@ -334,23 +334,25 @@ calls that don't panic.
   who leads, and not that their messages stop changing.
 - That `settle` runs the same rounds as `step`, counts them truly, and doesn't give up before
   `max_rounds`. The numbers of rounds above, and dwells, are proved for calls of `step`.
-- That `progress` finds all the news, and that no change goes further than it allows for, so that
-  what it calls final never changes while the rest of the network is settling.
+- That a report can be trusted: that a field which it calls settled, at one node or at all of them,
+  doesn't change while the rest of the network is settling. Only the network's own `is_settled()` is
+  proved to be right.
 - That news of any piece moves at most one hop in a round, and that skipping quiet nodes can't be
   seen in any piece.
 - How floats, records and variants are compared. So it's only tested that a change to one of your
   values is always shown, and that one with a NaN comes to rest.
 - That a field is accepted just by the recipes that it belongs to. Their calls are compared by a
   SHA-256 hash.
-- That a dwell changes no field, packet or report, apart from the look's, and the advice on choosing
-  one for a strip. The advice for devices at different paces is only an estimate.
+- That a dwell changes no field or packet, and nothing in a report but what it says of the look.
+- The advice on choosing a dwell, and only for two colors on a strip with one source. It can fail on
+  other strips, as REVIEWS.md shows. The advice for devices at different paces is only an estimate.
 - That a packet is read as it was written, with your values exact, and how large it is.
 - That devices in step match a network, in every field and in what they show, and that some tick
   reports a change just when the network's round makes one.
 - That devices come to rest on a network's pattern, though packets are lost, late, repeated or
   garbled and devices restart.
 - That a forged packet can't crash a later tick, or `hear` with other types of value.
-- That packets from different recipes have different fingerprints. Those are 64 bits of the hash.
+- That packets from different recipes carry different hashes. A packet has 64 bits of its recipe's.
 
 The tests compose recipes at random, run them on networks of 24 nodes with random damage, and
 compare them with a model that sees the whole network. A few fixed recipes also run on 100 to 1,600
