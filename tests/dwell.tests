@@ -44,39 +44,6 @@ test "a cut coat keeps its stripes until it goes dark" {
   }
 }
 
-fn is_first(id: Int) -> Bool { id == 0 }
-
-// Grows stripes from one end of a strip, and cuts off the lights from 20 on. Returns the rounds
-// from the cut in which each light changed, and what it then showed.
-fn changes_after_cut(length: Size, width: Int, dwell: Dwell) -> List<List<(Int, Color)>> {
-  var recipe = Recipe<Int, Color>.new()
-  look = recipe.stripes(recipe.distance(recipe.marked(is_first), length), width, [:red, :gold])
-  var strip = Network.new(recipe, look, :dark, dwell)
-  for id in 0..length {
-    strip.add(id, id)
-    if id > 0 { strip.link(id - 1, id) }
-  }
-
-  for _ in 0..length + 10 { strip.step() }
-  strip.unlink(19, 20)
-  var changes = List.filled(length, List<(Int, Color)>())
-  for round in 1..=length + 20 {
-    before = List.filled_by(length, id => strip.value(id))
-    strip.step()
-    for id in 0..length {
-      if strip.value(id) != before[id] { changes[id].push((round, strip.value(id))) }
-    }
-  }
-
-  changes
-}
-
-test "each light that's cut off from a strip of 300 changes just once" {
-  for id, changes in changes_after_cut(length: 300, width: 3, dwell: 5) {
-    expect if id < 20 { changes.is_empty() } else { changes is [(284 | 285, :dark)] }
-  }
-}
-
 fn has_look<Value: Owned + Copy>(input: Value?) -> Bool { input is not none }
 fn look_of<Value: Owned + Copy>(input: Value?, blank: Value) -> Value { input else blank }
 
@@ -187,21 +154,6 @@ test "a network with a dwell below 1 panics" {
   expect panics(() => { _ = Network.new(coat.recipe, coat.look, :dark, dwell) }) == (dwell < 1)
 }
 
-// This is the advice in README.md.
-test "on a strip, a dwell of the width plus 2 hides every passing stripe" {
-  width = each(1..=8)
-  for id, changes in changes_after_cut(length: 60, width, dwell: width + 2) {
-    expect if id < 20 { changes.is_empty() } else { changes is [(_, :dark)] }
-  }
-}
-
-test "a passing stripe lasts for its width, rounded up to an even number" {
-  width = each(2..=8)
-  longest = width.round_up(2)
-  expect changes_after_cut(length: 60, width, dwell: longest).any(changes => changes.size > 1)
-  expect changes_after_cut(length: 60, width, dwell: longest + 1).all(changes => changes.size <= 1)
-}
-
 // Its field is private, so it's compared by `==`.
 type Sealed { level: F64 }
 
@@ -211,23 +163,4 @@ test "a value that isn't the same as itself never lasts, but having no look does
   expect shown<Sealed>([odd, odd, odd], lit, 2) == [lit, lit, lit]
   expect shown<Sealed>([lit, lit, none, none], odd, 2).map(value => value.level.is_nan())
     == [true, false, false, true]
-}
-
-test "a passing stripe can last longer on a part that's cut off at two different depths" {
-  var recipe = Recipe<Int, Color>.new()
-  look = recipe.stripes(recipe.distance(recipe.marked(is_first), 60), 3, [:red, :gold])
-  var ring = Network.new(recipe, look, :dark, dwell: 5)
-  for id in 0..60 { ring.add(id, id) }
-  for id in 0..60 { ring.link(id, (id + 1) % 60) }
-  _ = ring.settle(100)
-  ring.unlink(0, 1)
-  ring.unlink(40, 41)
-  var values: List<Color> = [ring.value(40)]
-  while not ring.is_settled() {
-    ring.step()
-    values.push(ring.value(40))
-  }
-
-  values.dedup()
-  expect values == [:red, :gold, :dark]
 }

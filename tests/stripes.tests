@@ -1,0 +1,79 @@
+// Which dwell hides the stripes that pass over a light after a cut. Each color is a letter, and the
+// blank is a dot.
+import patterns { Count, Dwell, Hops, Network, Recipe }
+
+// A light's input is whether it's a source.
+type Lights = Network<Bool, Char>
+
+// Stripes on the distance from the sources.
+data Stripes { colors: Text, width: Count, cap: Hops }
+
+// The round in which a light changed, and what it then showed.
+type Change = (Int, Char)
+
+fn is_source(input: Bool) -> Bool { input }
+
+// Lights in a line, numbered from 0, that have settled.
+fn Stripes.strip(self, length: Size, dwell: Dwell, sources: [Int] = [0]) -> Lights {
+  var recipe = Recipe<Bool, Char>.new()
+  depth = recipe.distance(recipe.marked(is_source), @cap)
+  look = recipe.stripes(depth, @width, @colors.char_list())
+  var lights = Network.new(recipe, look, '.', dwell)
+  for id in 0..length {
+    lights.add(id, sources.has(id))
+    if id > 0 { lights.link(id - 1, id) }
+  }
+
+  _ = lights.settle(1000)
+  lights
+}
+
+// Cuts some links together, and returns each light's changes until they all settle.
+fn changes_after(take lights: Lights, cuts: [(Int, Int)]) -> List<List<Change>> {
+  var changes = lights.ids().map(_ => List<Change>()), round = 0
+  for (a, b) in cuts { lights.unlink(a, b) }
+  while not lights.is_settled() {
+    before = List.filled_by(changes.size, id => lights.value(id))
+    lights.step()
+    round += 1
+    for id, shown in before {
+      if lights.value(id) != shown { changes[id].push((round, lights.value(id))) }
+    }
+  }
+
+  changes
+}
+
+// Grows stripes from one end of a strip, and cuts off the lights from 20 on.
+fn changes_after_cut(length: Size, colors: Str, width: Count, dwell: Dwell) -> List<List<Change>> {
+  changes_after(Stripes { colors, width, cap: length }.strip(length, dwell), [(19, 20)])
+}
+
+test "each light that's cut off from a strip of 300 changes just once" {
+  for id, changes in changes_after_cut(length: 300, "rg", width: 3, dwell: 5) {
+    expect if id < 20 { changes.is_empty() } else { changes is [(284 | 285, '.')] }
+  }
+}
+
+// This is the advice in README.md.
+test "on a strip, a dwell of the width plus 2 hides every passing stripe" {
+  width = each(1..=8)
+  for id, changes in changes_after_cut(length: 60, "rg", width, dwell: width + 2) {
+    expect if id < 20 { changes.is_empty() } else { changes is [(_, '.')] }
+  }
+}
+
+test "a passing stripe lasts for its width, rounded up to an even number" {
+  width = each(2..=8)
+  longest = width.round_up(2)
+  expect changes_after_cut(60, "rg", width, dwell: longest).any(changes => changes.size > 1)
+  expect changes_after_cut(60, "rg", width, dwell: longest + 1).all(changes => changes.size <= 1)
+}
+
+test "a passing stripe can last longer on a part that's cut off at two different depths" {
+  var ring = Stripes { colors: "rg", width: 3, cap: 60 }.strip(60, dwell: 5)
+  ring.link(59, 0)
+  _ = ring.settle(100)
+  expect ring.value(40) == 'r'
+  expect changes_after(ring, [(0, 1), (40, 41)])[40] is [(_, 'g'), (_, '.')]
+}
