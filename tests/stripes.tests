@@ -55,7 +55,6 @@ test "each light that's cut off from a strip of 300 changes just once" {
   }
 }
 
-// This is the advice in README.md.
 test "on a strip, a dwell of the width plus 2 hides every passing stripe" {
   width = each(1..=8)
   for id, changes in changes_after_cut(length: 60, "rg", width, dwell: width + 2) {
@@ -68,6 +67,31 @@ test "a passing stripe lasts for its width, rounded up to an even number" {
   longest = width.round_up(2)
   expect changes_after_cut(60, "rg", width, dwell: longest).any(changes => changes.size > 1)
   expect changes_after_cut(60, "rg", width, dwell: longest + 1).all(changes => changes.size <= 1)
+}
+
+// The rule in README.md, worked out as a reader would.
+fn advised_dwell(colors: Str, width: Count) -> Dwell {
+  runs = colors.char_list().chunks_by(color => color).map(run => run.size)
+  width * (runs.max() else panic("stripes have a color")) + 2
+}
+
+test "the advised dwell stops the strobing of colors that come again two places later" {
+  for id, changes in changes_after_cut(300, "rwrwbgbg", 1, advised_dwell("rwrwbgbg", 1)) {
+    expect if id < 20 { changes.is_empty() } else { changes is [(284 | 285, '.')] }
+  }
+}
+
+test "a shorter dwell lets those colors strobe" {
+  expect changes_after_cut(300, "rwrwbgbg", width: 1, dwell: each(3, 4))[20].size == 70
+}
+
+test "the advised dwell is the least that's enough for these stripes" {
+  (colors, width, least) =
+    each(("rrb", 1, 5), ("rwbwg", 1, 5), ("rwrwrwbg", 1, 7), ("rgbr", 2, 5), ("rg", 3, 5))
+
+  expect changes_after_cut(300, colors, width, least - 1).any(changes => changes.size > 1)
+  expect changes_after_cut(300, colors, width, least).all(changes => changes.size <= 1)
+  expect advised_dwell(colors, width) == least
 }
 
 test "a passing stripe can last longer on a part that's cut off at two different depths" {
