@@ -1,6 +1,7 @@
 // Which dwell hides the stripes that pass over a light after a cut. Each color is a letter, and the
 // blank is a dot.
 import patterns { Count, Dwell, Hops, Network, Recipe }
+import random
 
 // A light's input is whether it's a source.
 type Lights = Network<Bool, Char>
@@ -28,11 +29,14 @@ fn Stripes.strip(self, length: Size, dwell: Dwell, sources: [Int] = [0]) -> Ligh
   lights
 }
 
-// Cuts some links together, and returns each light's changes until they all settle.
-fn changes_after(take lights: Lights, cuts: [(Int, Int)]) -> List<List<Change>> {
+// Cuts some links, `gap` rounds apart, and returns each light's changes until they all settle.
+fn changes_after(take lights: Lights, cuts: [(Int, Int)], gap: Size = 0) -> List<List<Change>> {
   var changes = lights.ids().map(_ => List<Change>()), round = 0
-  for (a, b) in cuts { lights.unlink(a, b) }
-  while not lights.is_settled() {
+  while round <= gap * cuts.size or not lights.is_settled() {
+    for at, (a, b) in cuts {
+      if round == gap * at { lights.unlink(a, b) }
+    }
+
     before = List.filled_by(changes.size, id => lights.value(id))
     lights.step()
     round += 1
@@ -92,6 +96,45 @@ test "the advised dwell is the least that's enough for these stripes" {
   expect changes_after_cut(300, colors, width, least - 1).any(changes => changes.size > 1)
   expect changes_after_cut(300, colors, width, least).all(changes => changes.size <= 1)
   expect advised_dwell(colors, width) == least
+}
+
+// They're drawn from just a few of the palette's first, so that they often come again.
+fn random_colors(palette: Str, edit rng: random.Rng) -> Text {
+  count = 1 + rng.below(palette.size)
+  List.filled_by(1 + rng.below(9), _ => "{Char(palette[rng.below(count)])}").join("")
+}
+
+fn random_width(edit rng: random.Rng) -> Count {
+  if rng.below(2) == 0 { 1 } else { 2 + rng.below(4) }
+}
+
+test "with the advised dwell, no cuts change a light twice on a strip with one source" (seed: u32) {
+  var rng = random.new(seed)
+  for _ in 0..5 {
+    (colors, width) = (random_colors("rgb.", edit rng), random_width(edit rng))
+    length = 2 + rng.below(24)
+    stripes = Stripes { colors, width, cap: rng.below(100) }
+    strip = stripes.strip(length, advised_dwell(colors, width), sources: [rng.below(length)])
+    cuts = List.filled_by(1 + rng.below(4), _ => rng.below(length - 1)).map(id => (id, id + 1))
+    for changes in changes_after(strip, cuts, gap: rng.below(8)) {
+      expect changes is [] | [(_, '.')]
+    }
+  }
+}
+
+test "on a long strip, no dwell that's shorter than the advised one will do" (seed: u32) {
+  var rng = random.new(seed)
+  (colors, width) = (random_colors("rgb", edit rng), random_width(edit rng))
+  (dwell, repeat) = (advised_dwell(colors, width), colors.size * width)
+  if dwell == 1 { return }
+  strip = Stripes { colors, width, cap: 4 * repeat + 4 }.strip(repeat + 3, dwell - 1)
+  expect changes_after(strip, [(0, 1)]).any(changes => changes.size > 1)
+}
+
+test "where the colors all differ, the advice is at most the width plus 2, or 1 if that's even" {
+  (count, width) = (each(1..=6), each(1..=20))
+  expect advised_dwell("rgbwyp"[..count], width)
+    <= if width % 2 == 0 { width + 1 } else { width + 2 }
 }
 
 test "a passing stripe can last longer on a part that's cut off at two different depths" {
