@@ -33,6 +33,8 @@
     has. Its value after a round is its look, or the blank if it has none.
 17. A dwell delays only what a light shows. Numbers, regions, packets and the pieces that build on
     the look are the same with any dwell.
+18. On a settled strip with one source and the dwell that README.md advises for its stripes, cutting
+    links changes each light at most once. That's so for any width and any list of colors.
 
 ## Other rules that a user would notice
 - A network's links always go both ways.

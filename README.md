@@ -112,12 +112,26 @@ dark, 19 or 20 rounds later.
   So keep ticking after a tick with no change.
 
 ### Choosing a dwell for stripes
-Make it **the width of a stripe plus 2**. Lights that lose their source count up by 2 in every
-second round, so a passing stripe lasts for its width, rounded up to an even number, and the dwell
-has to be more than that. For a width of 3 that's 5, and for an even width, 1 less will do. Each
-light that's cut off from a strip then changes just once, to the blank.
+Lights that lose their source count up by 2 in every second round, so each passes through every
+second color of the pattern. The dwell has to outlast the longest run of one color among those.
 
-- If a color comes twice in a row in your values, count those stripes as one wide one.
+1. Write out your values as they lie on the strip: each one `width` times, and the list over and
+   over.
+2. Read every second one, starting from the first. Then do the same, starting from the second.
+3. Find the longest run of one color in either reading. One that never changes color counts as 0.
+4. Make the dwell **twice that run, plus 1**.
+
+| Values | Width | A reading with the longest run | Dwell |
+|-|-|-|-|
+| red, gold | 2 | **red**, gold, red, gold, … | 3 |
+| red, gold | 3 | **red, red**, gold, red, red, gold, … | 5 |
+| red, red, blue | 1 | red, blue, **red, red**, blue, … | 5 |
+| red, white, red, white, blue, gold, blue, gold | 1 | **red, red**, blue, blue, … | 5 |
+| red, gold, blue, red | 2 | red, gold, blue, **red, red**, gold, … | 5 |
+
+If your colors all differ, that's never more than the width plus 2, or plus 1 for an even width.
+Each light that's cut off from a strip then changes at most once, to the blank.
+
 - On a loop or a wall, a part that's cut off at two different depths can pause in its count, and
   show a passing stripe. Only a longer dwell hides that.
 - A device counts its own ticks. If news can take several of them to cross a link, multiply by that
@@ -344,8 +358,8 @@ types of input and value, such as Int, and not with your own types or functions.
 - That a field is accepted just by the recipes that it belongs to. Their calls are compared by a
   SHA-256 hash.
 - That a dwell changes no field or packet, and nothing in a report but what it says of the look.
-- The advice on choosing a dwell, and only for two colors on a strip with one source. It can fail on
-  other strips, as REVIEWS.md shows. The advice for devices at different paces is only an estimate.
+- The rule for choosing a dwell, on strips with one source and random colors, widths, caps and cuts.
+  The advice for devices at different paces is only an estimate.
 - That a packet is read as it was written, with your values exact, and how large it is.
 - That devices in step match a network, in every field and in what they show, and that some tick
   reports a change just when the network's round makes one.

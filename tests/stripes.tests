@@ -75,8 +75,17 @@ test "a passing stripe lasts for its width, rounded up to an even number" {
 
 // The rule in README.md, worked out as a reader would.
 fn advised_dwell(colors: Str, width: Count) -> Dwell {
-  runs = colors.char_list().chunks_by(color => color).map(run => run.size)
-  width * (runs.max() else panic("stripes have a color")) + 2
+  // A reading comes round after two repeats at most, so four hold each of its runs whole.
+  laid_out = colors.repeat(4).char_list().flat_map(color => List.filled(width, color))
+  var longest = 0
+  for start in 0..2 {
+    reading = laid_out.chunks(2).map(pair => pair[start])
+    for run in reading.chunks_by(color => color) {
+      if run.size < reading.size { longest = max(longest, run.size) }
+    }
+  }
+
+  2 * longest + 1
 }
 
 test "the advised dwell stops the strobing of colors that come again two places later" {
