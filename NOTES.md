@@ -35,6 +35,8 @@
     the look are the same with any dwell.
 18. On a settled strip with one source and the dwell that README.md advises for its stripes, cutting
     links changes each light at most once. That's so for any width and any list of colors.
+19. Asking whether one field is settled always gives the answer that a report would, and costs about
+    as much as a round.
 
 ## Other rules that a user would notice
 - A network's links always go both ways.

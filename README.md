@@ -31,7 +31,7 @@ fn main() {
 
   coat.unlink(2, 3)  // A wire breaks.
   coat.step()
-  Console.print("{coat.progress().is_settled(depth)}")  // false
+  Console.print("{coat.is_field_settled(depth)}")  // false
 
   _ = coat.settle(max_rounds: 100)
   Console.print(coat.ids().map(id => coat.value(id).name).join(" "))  // red red gold dark dark dark
@@ -81,12 +81,23 @@ fields, so one that has `is_kind(_, :hem)` in place of `is_kind(_, :pin)` answer
 | Change it, between any two rounds | `add(id, input)`, `remove(id)`, `link(a, b)`, `unlink(a, b)`, `set_input(id, input)` |
 | Run it | `step()` for one round, or `settle(max_rounds)`, which fails if those aren't enough |
 | Read a node | `value(id)`, `number(field, id)`, `is_in(region, id)`, `neighbors(id)`, `has(id)`, `ids()` |
-| See what's settling | `is_settled()`, or `progress()`, whose report has the three below |
+| Ask whether it's settled | `is_settled()` for all of it, or `is_field_settled(field)` for one field |
+| See what's settling, and where | `progress()`, whose report has the three below |
 
 - `is_settled(field)` says whether the field and all that it's built from have stopped changing.
 - `settling(field)` lists the nodes where it may still change. It's final at all the others. A
   change of leaders can travel any distance, so for them that's every node connected to a change.
 - `changing(field)` lists the nodes that will have news of it in the next round.
+
+**A report can cost far more than a round.** For each piece, it visits every node within that
+piece's cap of a change, which may be the whole network. While a distance grows along a strip of
+50,000, each report takes about 3 ms, or as long as 10,000 rounds. So to wait for one field, ask
+`is_field_settled`. It gives the answer that a report would, for about the cost of a round, and this
+loop crosses that strip in 0.03 s.
+
+```stet
+while not strip.is_field_settled(depth) { strip.step() }
+```
 
 ## Stopping flicker
 While a pattern heals, a light's value can change many times. Give a network or a device a *dwell*,
@@ -105,9 +116,9 @@ dark, 19 or 20 rounds later.
 - Having no look counts as having the blank. A new light shows the blank, and its first value waits
   like any other. Changing an input or a link doesn't start the count again, unless it changes the
   value. A NaN is the same as a NaN, and 0.0 isn't the same as -0.0.
-- `settle` and `is_settled` wait for the lights to show their values, so allow `dwell - 1` more
-  rounds. In a report, the look is settling where a light waits, and changing where one is about to
-  show a new value. Other fields are reported as they are with no dwell.
+- `settle`, `is_settled` and `is_field_settled(look)` wait for the lights to show their values, so
+  allow `dwell - 1` more rounds. In a report, the look is settling where a light waits, and changing
+  where one is about to show a new value. Other fields are reported as they are with no dwell.
 - A device's `tick` reports a change when it shows a new value, but not while one is only waiting.
   So keep ticking after a tick with no change.
 

@@ -14,7 +14,7 @@ import ./node {
   rivals_in, update,
 }
 import ./progress { Progress }
-import ./recipe { Number, Paint, Recipe, Region }
+import ./recipe { Field, Number, Paint, Recipe, Region }
 import ./same { Same, is_consistent }
 
 type Node<Input: Owned, Value: Owned> { input: Input, message: Message<Value> }
@@ -233,19 +233,21 @@ pub fn Network.is_settled(self) -> Bool {
   true
 }
 
-// Finds which fields are still settling, and at which nodes.
+// Whether a field, and all that it's built from, has stopped changing at every node. It's the
+// answer that a report would give, for about the cost of a round.
+pub fn Network.is_field_settled<Input, Value, Kind>(self, field: Field<Kind>) -> Bool {
+  slot = @recipe.slot_of(field)
+  if slot == @look and not @waits.is_empty() { return false }
+  progress.is_calm(@recipe.pieces, @changing_by_piece(@next_changes()), slot)
+}
+
+// Finds which fields are still settling, and at which nodes. For each piece, it visits every node
+// that a change could reach, which can cost far more than a round.
 pub fn Network.progress(self) -> Progress {
   claim every id, _ in @waits { result.is_settling(@look, id) }
 
-  var changing = List.filled(@recipe.pieces.size, Set<NodeId>())
   changes = @next_changes()
-  for change in changes {
-    for slot, cell in @nodes[change.id].message {
-      if not change.message[slot].repeats(cell) { changing[slot].add(change.id) }
-    }
-  }
-
-  var report = progress.report(@recipe, @graph, changing)
+  var report = progress.report(@recipe, @graph, @changing_by_piece(changes))
   if not @waits.is_empty() {
     // This comes last, since the pieces that build on the look don't wait for it to be shown.
     next = @next_waits(changes)
@@ -350,6 +352,18 @@ fn Network.next_changes(self) -> List<Change<Value>> {
   }
 
   changes
+}
+
+// For each piece, the nodes whose cell these changes alter.
+fn Network.changing_by_piece(self, changes: [Change<Value>]) -> List<Set<NodeId>> {
+  var changing = List.filled(@recipe.pieces.size, Set<NodeId>())
+  for change in changes {
+    for slot, cell in @nodes[change.id].message {
+      if not change.message[slot].repeats(cell) { changing[slot].add(change.id) }
+    }
+  }
+
+  changing
 }
 
 // The nodes that will be waiting after a round that makes these changes.

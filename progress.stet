@@ -62,6 +62,21 @@ internal fn report<Input: Owned, Value: Owned + Copy + Equal>(
   Progress { pieces: activities, fingerprints: recipe.fingerprints }
 }
 
+// Whether `report` would find a piece settling nowhere. That's so if neither it nor any that it's
+// built from has news, so there's no need to see how far the news could reach.
+internal fn is_calm<Input: Owned, Value: Owned>(
+  pieces: [Piece<Input, Value>],
+  changing: [Set<NodeId>],
+  wanted: Slot,
+) -> Bool {
+  var calm = List<Bool>()
+  for slot in 0..=wanted {
+    calm.push(changing[slot].is_empty() and operands(pieces[slot]).all(operand => calm[operand]))
+  }
+
+  calm[wanted]
+}
+
 // Has the look settling at a node that doesn't show it yet, and changing there if the next round
 // ends that wait.
 internal fn Progress.add_wait(edit self, look: Slot, id: NodeId, is_ending: Bool) {

@@ -18,10 +18,6 @@ fn wall(take lights: Lights, width: Int, height: Int) -> Lights {
   filled
 }
 
-fn has_settled<Kind>(lights: Lights, field: Field<Kind>) -> Bool {
-  lights.progress().is_settled(field)
-}
-
 fn is_long_strip_quick() -> Bool {
   var recipe = Recipe<Int, Int>.new()
   depth = recipe.distance(recipe.marked(is_node(_, 0)), cap: 50_001)
@@ -30,7 +26,7 @@ fn is_long_strip_quick() -> Bool {
 
   start = Clock.monotonic()
   var rounds = 0
-  while Clock.monotonic() - start < 2s and not has_settled(strip, depth) {
+  while Clock.monotonic() - start < 2s and not strip.is_field_settled(depth) {
     strip.step()
     rounds += 1
   }
@@ -46,7 +42,7 @@ fn keeps_pace<Kind>(what: Str, take lights: Lights, field: Field<Kind>) -> Bool 
   var growing = lights, asking = 0s, stepping = 0s, is_quick = true
   while is_quick and not growing.is_settled() {
     start = Clock.monotonic()
-    _ = has_settled(growing, field)
+    _ = growing.is_field_settled(field)
     asked = Clock.monotonic()
     growing.step()
     asking += asked - start

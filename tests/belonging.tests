@@ -160,6 +160,7 @@ test "every field that a network or a report is given is checked" {
   expect is_refused(() => _ = Network.new(recipe, paint, 0)) == is_foreign
   expect is_refused(() => _ = wall.is_in(region, 0)) == is_foreign
   expect is_refused(() => _ = wall.number(number, 0)) == is_foreign
+  expect is_refused(() => _ = wall.is_field_settled(number)) == is_foreign
   expect is_refused(() => _ = progress.is_settled(paint)) == is_foreign
   expect is_refused(() => _ = progress.settling(region)) == is_foreign
   expect is_refused(() => _ = progress.changing(number)) == is_foreign
@@ -167,6 +168,15 @@ test "every field that a network or a report is given is checked" {
   // The field is refused even if the node is missing too.
   expect is_refused(() => _ = wall.is_in(region, 7) catch _ {}) == is_foreign
   expect is_refused(() => _ = wall.number(number, 7) catch _ {}) == is_foreign
+}
+
+test "asking about another recipe's look is refused, even while a light waits to show its own" {
+  Built { recipe, fields } = build(base)
+  var wall = Network.new(recipe, fields[4].as_paint(), -1, dwell: 3)
+  wall.add(0, Tile { is_start: true, is_end: false, shade: 0 })
+  wall.step()
+  expect not wall.is_field_settled(fields[4].as_paint())
+  expect is_refused(() => _ = wall.is_field_settled(build(other_base).fields[4].as_paint()))
 }
 
 fn is_odd(number: Int) -> Bool { number % 2 != 0 }

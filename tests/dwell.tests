@@ -139,6 +139,26 @@ test "the look is settling where a light waits, and what's built on it isn't" {
   expect lights.progress().is_settled(coat.look)
 }
 
+test "asked about one at a time, a coat's fields settle in turn" {
+  var coat = Coat.new()
+  halo = coat.recipe.near(coat.collar, 1)
+  var lights = coat.network(dwell: 3)
+  for round in 0..=10 {
+    expect lights.is_field_settled(halo) == (round >= 2)
+    expect lights.is_field_settled(coat.depth) == (round >= 6)
+    expect lights.is_field_settled(coat.look) == (round >= 8)
+    lights.step()
+  }
+
+  lights.unlink(12, 13)
+  for round in 0..=22 {
+    expect lights.is_field_settled(halo)
+    expect lights.is_field_settled(coat.depth) == (round >= 18)
+    expect lights.is_field_settled(coat.look) == (round >= 20)
+    lights.step()
+  }
+}
+
 test "a light whose value goes back to the one that it shows has nothing to wait for" {
   coat = Coat.new()
   var light = Network.new(coat.recipe, coat.look, :dark, dwell: Int.max_value())

@@ -151,3 +151,24 @@ test "a light shows nothing new once it's reported final, or in a round that was
     }
   }
 }
+
+test "asking about one field always agrees with a report" (
+  settings: Settings,
+  seed: u32,
+  dwell: Spacing,
+) {
+  var rng = random.new(seed)
+  for plan in some_plans(settings, edit rng) {
+    var trial = busy_trial(plan, edit rng, dwell)
+
+    // The changes are rare, so that some fields settle while others are still busy.
+    for _ in 0..40 {
+      progress = trial.wall.progress()
+      for at in 0..trial.plan.size {
+        expect trial.is_field_settled(at) == trial.is_settled(progress, at)
+      }
+
+      trial.apply(if rng.below(6) == 0 { random_event(edit rng) } else { :round })
+    }
+  }
+}

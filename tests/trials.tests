@@ -62,6 +62,14 @@ pub fn Trial.is_settled(self, progress: Progress, at: At) -> Bool {
   }
 }
 
+pub fn Trial.is_field_settled(self, at: At) -> Bool {
+  match @fields[at] {
+    :region(field) => @wall.is_field_settled(field)
+    :number(field) => @wall.is_field_settled(field)
+    :paint(field) => @wall.is_field_settled(field)
+  }
+}
+
 pub fn Trial.expect_model(self) {
   expect @wall.ids() == @world.ids()
   for id in @world.ids() { expect @wall.neighbors(id) == @world.neighbors(id) }
