@@ -312,6 +312,8 @@ types of input and value, such as Int, and not with your own types or functions.
 - It does the same around the nodes where a field that the piece reads is settling, unless that's
   just a wait for a dwell. No field that a piece reads at its own node is overlooked.
 - The look is settling at every light that's waiting out its dwell.
+- `is_field_settled` gives the same answer as a report's `is_settled`. What it costs, and that it
+  refuses another recipe's field, are only tested.
 - `settling` and `changing` list their nodes in order. So do the network's `ids` and `neighbors`,
   which have just the nodes that exist, or are linked.
 

@@ -86,6 +86,7 @@ pub fn Graph.unlink(edit self, a: NodeId, b: NodeId) fails NodeError {
 // Some nodes, and all the others that are at most `radius` hops from one of them.
 pub fn Graph.around(self, take centers: Set<NodeId>, radius: Int) -> Set<NodeId> {
   claim if radius >= 0 { @has_all_within(result, old centers, radius) }
+  claim result.is_empty() == (old centers).is_empty()
 
   var found = centers, searched = 0
   for hops in 0..radius {

@@ -13,7 +13,7 @@ import ./node {
   Election, Piece, Slot, Spread, counts_from, elects_from, has_reading, hops_in, number_in, obeys,
   rivals_in, update,
 }
-import ./progress { Progress }
+import ./progress { Progress, has_no_news }
 import ./recipe { Field, Number, Paint, Recipe, Region }
 import ./same { Same, is_consistent }
 
@@ -236,6 +236,8 @@ pub fn Network.is_settled(self) -> Bool {
 // Whether a field, and all that it's built from, has stopped changing at every node. It's the
 // answer that a report would give, for about the cost of a round.
 pub fn Network.is_field_settled<Input, Value, Kind>(self, field: Field<Kind>) -> Bool {
+  claim if @progress() returns report { result == report.is_final(field.slot) }
+
   slot = @recipe.slot_of(field)
   if slot == @look and not @waits.is_empty() { return false }
   progress.is_calm(@recipe.pieces, @changing_by_piece(@next_changes()), slot)
@@ -245,6 +247,11 @@ pub fn Network.is_field_settled<Input, Value, Kind>(self, field: Field<Kind>) ->
 // that a change could reach, which can cost far more than a round.
 pub fn Network.progress(self) -> Progress {
   claim every id, _ in @waits { result.is_settling(@look, id) }
+  claim every slot, _ in @recipe.pieces {
+    result.is_final(slot)
+      == (has_no_news(@recipe.pieces, @changing_by_piece(@next_changes()), slot)
+        and (slot != @look or @waits.is_empty()))
+  }
 
   changes = @next_changes()
   var report = progress.report(@recipe, @graph, @changing_by_piece(changes))

@@ -26,9 +26,18 @@ internal fn report<Input: Owned, Value: Owned + Copy + Equal>(
     allows_for(result.pieces[slot].settling, piece, graph, changing[slot], result.pieces[..slot])
   }
 
+  // It's settled everywhere just if there's no news under it.
+  claim every slot, activity in result.pieces {
+    activity.settling.is_empty() == has_no_news(recipe.pieces, changing, slot)
+  }
+
   var activities = List<Activity>()
   for slot, piece in recipe.pieces {
     invariant activities.size == slot
+    invariant every earlier, activity in activities {
+      activity.settling.is_empty() == has_no_news(recipe.pieces, changing, earlier)
+    }
+
     invariant every earlier in 0..slot {
       allows_for(
         activities[earlier].settling,
@@ -47,6 +56,10 @@ internal fn report<Input: Owned, Value: Owned + Copy + Equal>(
       invariant every done in read_slots[..at] {
         done < slot and disturbed.has_all(activities[done].settling)
       }
+
+      invariant disturbed.is_empty()
+        == (changing[slot].is_empty()
+          and every done in read_slots[..at] { activities[done].settling.is_empty() })
 
       disturbed.add_all(activities[operand].settling)
     }
@@ -69,9 +82,14 @@ internal fn is_calm<Input: Owned, Value: Owned>(
   changing: [Set<NodeId>],
   wanted: Slot,
 ) -> Bool {
+  claim result == has_no_news(pieces, changing, wanted)
+
   var calm = List<Bool>()
-  for slot in 0..=wanted {
-    calm.push(changing[slot].is_empty() and operands(pieces[slot]).all(operand => calm[operand]))
+  for slot, piece in pieces[..=wanted] {
+    invariant calm.size == slot
+    invariant every earlier, was_calm in calm { was_calm == has_no_news(pieces, changing, earlier) }
+
+    calm.push(changing[slot].is_empty() and operands(piece).all(operand => calm[operand]))
   }
 
   calm[wanted]
@@ -85,12 +103,18 @@ internal fn Progress.add_wait(edit self, look: Slot, id: NodeId, is_ending: Bool
       == ((old self).is_settling(slot, other) or (slot == look and other == id))
   }
 
+  claim every slot: Int {
+    @is_final(slot) == ((old self).is_final(slot) and slot != look)
+  }
+
   @pieces[look].settling.add(id)
   if is_ending { @pieces[look].changing.add(id) }
 }
 
 // Whether a field, and all that it's built from, has stopped changing at every node.
 pub fn Progress.is_settled<Kind>(self, field: Field<Kind>) -> Bool {
+  claim result == @is_final(field.slot)
+
   @of(field).settling.is_empty()
 }
 
@@ -163,6 +187,24 @@ fn reach<Input: Owned, Value: Owned>(piece: Piece<Input, Value>) -> Int {
 
 internal spec fn Progress.is_settling(self, slot: Int, id: NodeId) -> Bool {
   @pieces.get(slot) is some(activity) and activity.settling.has(id)
+}
+
+internal spec fn Progress.is_final(self, slot: Int) -> Bool {
+  @pieces.get(slot) is some(activity) and activity.settling.is_empty()
+}
+
+// Whether a piece has no news, and nor has any that it's built from.
+internal spec fn has_no_news<Input: Owned, Value: Owned>(
+  pieces: [Piece<Input, Value>],
+  changing: [Set<NodeId>],
+  slot: Int,
+) -> Bool {
+  decreases slot
+
+  piece = pieces.get(slot) else return false
+  changing.get(slot) is some(news) and news.is_empty() and every operand in operands(piece) {
+    operand < slot and has_no_news(pieces, changing, operand)
+  }
 }
 
 spec fn allows_for<Input: Owned, Value: Owned>(
