@@ -15,7 +15,9 @@
    lights show, so neither a network nor its look is settled while a value waits out its dwell.
 7. A change that is refused leaves the network as it was.
 8. A field from a recipe that was built by other calls is refused, and one from the same calls never
-   is.
+   is. Functions are compared by name alone. So the check can't see the user's values, filled-in
+   arguments, a function's module, or which type a trait's function or a generic function is used
+   with. A plain function with a name of its own, which calls the other, tells such recipes apart.
 9. A value with floats in a map or a deque comes to rest, and no change to them is lost.
 10. Once inputs and two-way links stop changing, devices that keep ticking and don't forget their
     neighbors come to rest on the pattern of a settled network of that shape. That's so at any pace,
@@ -26,6 +28,7 @@
 12. A refused packet leaves the device as it was, and no bytes make the package panic or hang.
 13. A packet that's cut short, extended or changed in any one byte is refused as damaged. An intact
     one is refused as from another recipe, unless both whole recipes were built by the same calls.
+    That check has the limits in rule 8, and the same way round them.
 14. Values arrive at another device exactly, floats bit for bit.
 15. A piece that uses only a node's own input and fields adds nothing to a packet. With one distance
     besides, and a cap and id from 0 to 65,535, a packet is at most 32 bytes.

@@ -75,6 +75,17 @@ That check can't see your own values, as in `solid` and `stripes`, or the argume
 in, or which module a function is from. Recipes that differ only in those accept each other's
 fields, so one that has `is_kind(_, :hem)` in place of `is_kind(_, :pin)` answers for the hem.
 
+Nor can it see **which type a trait's function or a generic function is used with**, since Stet
+gives them all one name. `Collar.is_at` and `Hem.is_at` are the same to it if `is_at` is a trait's,
+and so are `at<Collar>` and `at<Hem>`, or `Band<Collar>.has` and `Band<Hem>.has`. Recipes that
+differ only in that accept each other's fields and packets, with no warning. To have them refused,
+give each recipe a plain function with a name of its own, and use that in place of the other:
+
+```stet
+fn is_collar(id: Int) -> Bool { Collar.is_at(id) }
+fn is_hem(id: Int) -> Bool { Hem.is_at(id) }
+```
+
 ## The network
 | To | Call |
 |-|-|
@@ -251,8 +262,11 @@ in a device's value asks for `Owned + Copy + Same + Bytes<Anywhere>`.
 - **Hearing has to go both ways.** A device counts any sender that it hears, and can't tell whether
   it's heard in turn. While a link stays one-way, news crosses it in just that direction, so the
   pattern may be one that no network has, such as two leaders side by side.
-- The check of recipes can't see your own values, their type or the arguments that you fill in, so
-  keep those the same on all devices.
+- **The check of recipes goes by the names of functions.** It can't see your own values, their type,
+  the arguments that you fill in, which module a function is from, or which type a trait's function
+  or a generic function is used with. So keep those the same on all devices. Where two recipes
+  should refuse each other, as with `Collar.is_at` and `Hem.is_at`, give each a plain function with
+  a name of its own, as under "The pieces".
 
 ## Good to know
 - **Keep caps and spacings no larger than you need.** Nodes that lose their source count each other
@@ -368,8 +382,8 @@ types of input and value, such as Int, and not with your own types or functions.
   seen in any piece.
 - How floats, records and variants are compared. So it's only tested that a change to one of your
   values is always shown, and that one with a NaN comes to rest.
-- That a field is accepted just by the recipes that it belongs to. Their calls are compared by a
-  SHA-256 hash.
+- That a field is accepted just by the recipes that it belongs to, within the limits under "The
+  pieces". Their calls are compared by a SHA-256 hash.
 - That a dwell changes no field or packet, and nothing in a report but what it says of the look.
 - The rule for choosing a dwell, on strips with one source and random colors, widths, caps and cuts.
   The advice for devices at different paces is only an estimate.
@@ -379,7 +393,8 @@ types of input and value, such as Int, and not with your own types or functions.
 - That devices come to rest on a network's pattern, though packets are lost, late, repeated or
   garbled and devices restart.
 - That a forged packet can't crash a later tick, or `hear` with other types of value.
-- That packets from different recipes carry different hashes. A packet has 64 bits of its recipe's.
+- That packets from different recipes carry different hashes, within the check's limits. A packet
+  has 64 bits of its recipe's.
 
 The tests compose recipes at random, run them on networks of 24 nodes with random damage, and
 compare them with a model that sees the whole network. A few fixed recipes also run on 100 to 1,600

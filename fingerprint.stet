@@ -43,5 +43,7 @@ pub fn describe<Input: Owned, Value: Owned>(piece: Piece<Input, Value>) -> Text 
   }
 }
 
-// A function that has arguments filled in or left to their defaults is shown as `add(_, …)`.
+// A function that has arguments filled in or left to their defaults is shown as `add(_, …)`. The
+// name has no module or type arguments, and a trait's function has the trait's name for every type.
+// `==` sees those, but can't go in a packet.
 fn name_in(function: Str) -> Str { function.cut('(').0 }
