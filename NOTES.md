@@ -37,7 +37,8 @@
 17. A dwell delays only what a light shows. Numbers, regions, packets and the pieces that build on
     the look are the same with any dwell.
 18. On a settled strip with one source and the dwell that README.md advises for its stripes, cutting
-    links changes each light at most once. That's so for any width and any list of colors.
+    links changes each light at most once. That's so for any width and any list of colors. It isn't
+    promised on any other network, such as a strip with two sources.
 19. Asking whether one field is settled always gives the answer that a report would, and costs about
     as much as a round.
 

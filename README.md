@@ -134,6 +134,11 @@ dark, 19 or 20 rounds later.
   So keep ticking after a tick with no change.
 
 ### Choosing a dwell for stripes
+This rule covers **a strip with just one source**, and stripes on the distance from it. A strip is a
+single line of lights, with no loop or branch, and the source may be anywhere along it. Once it has
+settled, cutting any links, together or one after another, changes each light at most once, to the
+blank.
+
 Lights that lose their source count up by 2 in every second round, so each passes through every
 second color of the pattern. The dwell has to outlast the longest run of one color among those.
 
@@ -152,14 +157,24 @@ second color of the pattern. The dwell has to outlast the longest run of one col
 | red, gold, blue, red | 2 | red, gold, blue, **red, red**, gold, … | 5 |
 
 If your colors all differ, that's never more than the width plus 2, or plus 1 for an even width.
-Each light that's cut off from a strip then changes at most once, to the blank.
 
-- On a loop or a wall, a part that's cut off at two different depths can pause in its count, and
-  show a passing stripe. Only a longer dwell hides that.
 - A device counts its own ticks. If news can take several of them to cross a link, multiply by that
   many.
 - Keep it no larger than you need. Every real change shows `dwell - 1` rounds late, and a value that
   never lasts that long, as in a fast animation, is never shown.
+
+**The rule promises nothing on any other network,** such as a loop, a wall or a strip with two
+sources. A light there may change more than once.
+
+- A part that's cut off at two different depths can pause in its count, and show a passing stripe.
+  Take lights 0 to 59 with a source at each end, a cap of 60, red and gold 3 wide, and the rule's
+  dwell of 5. If the links from 0 to 1 and from 40 to 41 are cut together, lights 30 to 40 change
+  twice. Light 30 goes from gold to red in round 15, and dark in round 64. A dwell of 22 hides that.
+- A light that still has a way to a source takes the stripe for its new distance, and not the blank.
+- A part that has a loop of an odd number of lights can count up by 1, and so pass through colors
+  that the rule skips. Its lights may then strobe until they go dark.
+- On any settled network, a dwell of `cap + 1` changes each light at most once, for cuts that are
+  made together. It does that by showing nothing new until the distance has healed.
 
 ## Devices
 A `Device` is one node that runs by itself. Your program carries its bytes, and decides when it
@@ -386,7 +401,8 @@ types of input and value, such as Int, and not with your own types or functions.
   pieces". Their calls are compared by a SHA-256 hash.
 - That a dwell changes no field or packet, and nothing in a report but what it says of the look.
 - The rule for choosing a dwell, on strips with one source and random colors, widths, caps and cuts.
-  The advice for devices at different paces is only an estimate.
+  The dwell of `cap + 1` is tested on random networks. The advice for devices at different paces is
+  only an estimate.
 - That a packet is read as it was written, with your values exact, and how large it is.
 - That devices in step match a network, in every field and in what they show, and that some tick
   reports a change just when the network's round makes one.

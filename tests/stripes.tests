@@ -153,3 +153,44 @@ test "a passing stripe can last longer on a part that's cut off at two different
   expect ring.value(40) == 'r'
   expect changes_after(ring, [(0, 1), (40, 41)])[40] is [(_, 'g'), (_, '.')]
 }
+
+fn two_cuffs(dwell: Dwell) -> List<List<Change>> {
+  strip = Stripes { colors: "rg", width: 3, cap: 60 }.strip(60, dwell, sources: [0, 59])
+  changes_after(strip, [(0, 1), (40, 41)])
+}
+
+test "a strip with two sources can show a passing stripe with the advised dwell" {
+  changes = two_cuffs(advised_dwell("rg", 3))
+  for id in 1..=40 {
+    expect changes[id].size == if id < 30 { 1 } else { 2 }
+  }
+
+  expect changes[30] == [(15, 'r'), (64, '.')]
+}
+
+test "a dwell of 22 hides that stripe" {
+  for changes in two_cuffs(dwell: 22)[1..=40] { expect changes is [(_, '.')] }
+}
+
+test "lights that are cut off with an odd loop among them can strobe with the advised dwell" {
+  var lights = Stripes { colors: "rg", width: 1, cap: 60 }.strip(4, advised_dwell("rg", 1))
+  lights.link(1, 3)
+  _ = lights.settle(100)
+  expect changes_after(lights, [(0, 1)])[1].size > 50
+}
+
+test "with a dwell over the cap, one set of cuts changes no light twice on any network" (
+  seed: u32,
+) {
+  var rng = random.new(seed)
+  (length, cap) = (2 + rng.below(24), rng.below(30))
+  stripes = Stripes { colors: random_colors("rgb.", edit rng), width: random_width(edit rng), cap }
+  sources = List.filled_by(1 + rng.below(3), _ => rng.below(length))
+  var lights = stripes.strip(length, cap + 1, sources)
+  var links = List.filled_by(length - 1, id => (id, id + 1))
+  for _ in 0..rng.below(8) { links.push((rng.below(length), rng.below(length))) }
+  for (a, b) in links { lights.link(a, b) }
+  _ = lights.settle(1000)
+  cuts = List.filled_by(1 + rng.below(6), _ => links[rng.below(links.size)])
+  for changes in changes_after(lights, cuts) { expect changes.size <= 1 }
+}
