@@ -18,7 +18,13 @@
    is. Functions are compared by name alone. So the check can't see the user's values, filled-in
    arguments, a function's module, or which type a trait's function or a generic function is used
    with. A plain function with a name of its own, which calls the other, tells such recipes apart.
-9. A value with floats in a map or a deque comes to rest, and no change to them is lost.
+9. A value with floats in a map or a deque comes to rest, and no change to them is lost. The limit
+   is floats that are hidden, at any depth, in a stored function's filled-in arguments or in a
+   record with a private or `internal` field, a library's included. Those are compared by `==`, here
+   and in every other rule. So a NaN there always looks new: it can keep a network unsettled, and
+   never lasts for a dwell above 1. A change between 0.0 and -0.0 there may never be shown, and
+   isn't reported. The way round is to keep the float in an open field, to keep its bits, or for the
+   user's own record to say `is Same { may read }`.
 10. Once inputs and two-way links stop changing, devices that keep ticking and don't forget their
     neighbors come to rest on the pattern of a settled network of that shape. That's so at any pace,
     whatever was lost, late, repeated, garbled or restarted.
@@ -55,8 +61,9 @@
   a leader, and a node that returns brings back the old pattern.
 - A route in `between` may double back, so slack also widens the region behind its landmarks.
 - If a route has fewer nodes than `zones` has bands, some are skipped, and the last is one of them.
-- `border` sees no difference between two NaNs. It sees none between 0.0 and -0.0 either, unless the
-  values hold a NaN too, so `[NaN, 0.0]` and `[NaN, -0.0]` have a border.
+- `border` sees no difference between two NaNs, unless they're hidden as in rule 9. It sees none
+  between 0.0 and -0.0 either, unless the values hold a NaN too, so `[NaN, 0.0]` and `[NaN, -0.0]`
+  have a border.
 - A map whose entries only change their order hasn't changed, so a node may show the old order.
 - `stripes` carries on evenly through negative numbers.
 - A field from another recipe panics even if the node that's asked about is missing too.

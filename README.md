@@ -126,7 +126,8 @@ dark, 19 or 20 rounds later.
 - Only `value` is delayed. Numbers, regions, packets and the pieces that build on the look aren't.
 - Having no look counts as having the blank. A new light shows the blank, and its first value waits
   like any other. Changing an input or a link doesn't start the count again, unless it changes the
-  value. A NaN is the same as a NaN, and 0.0 isn't the same as -0.0.
+  value. A NaN is the same as a NaN, and 0.0 isn't the same as -0.0, except in the values under
+  "Floats that can't be seen".
 - `settle`, `is_settled` and `is_field_settled(look)` wait for the lights to show their values, so
   allow `dwell - 1` more rounds. In a report, the look is settling where a light waits, and changing
   where one is about to show a new value. Other fields are reported as they are with no dwell.
@@ -295,15 +296,30 @@ in a device's value asks for `Owned + Copy + Same + Bytes<Anywhere>`.
   the result, and on the passing numbers of a healing distance, which go as high as its cap. To keep
   a number from a function, mask it first: `shade(only_in(depth, outside(sources)), f)`.
 - A value can be of any type that has `==`. Its floats are compared by their bits to see whether it
-  changed, so a NaN settles like any other, in a List, a Map or a Deque too. But a record with
-  private fields is compared by `==`, and a NaN in one can keep a network unsettled, and never
-  lasts for a dwell above 1. Declare such a record as `data`, or write
-  `Color is patterns.Same { may read }`. The limit covers a library's records too, such as a
-  SortedMap. Code that's generic in a network's value, or in a part of it, asks for
+  changed, so a NaN settles like any other, in a List, a Map or a Deque too. The next section has
+  the exceptions. Code that's generic in a network's value, or in a part of it, asks for
   `Owned + Copy + Same`.
 - A round visits only the nodes that have news, or are waiting out a dwell. In bench/main.stet, a
   wall of 10,000 tiles grows its pattern in about 0.2 s (200 rounds). One of 100,000 takes 2.5 s
   (630 rounds), and 22 s to forget a lost source whose cap is 632.
+
+### Floats that can't be seen
+Two kinds of value hide their floats from the package, so they're compared by `==`. That's so at any
+depth, as when one is in a List or in a `data` record.
+
+| The value | The way round |
+|-|-|
+| **A stored function with arguments filled in,** such as `wave(_, phase)` | Keep the float in a field of its own, beside a function with nothing filled in: `data Glow { wave: fn(Int, F64) -> F64, phase: F64 }`. Or fill in `phase.bits()`, and have the function call `F64.from_bits` |
+| **A record with a private or `internal` field,** such as `type Color { level: F64 }`, or a library's, such as a SortedMap | Declare yours as `data`, or write `Color is patterns.Same { may read }`. In a library's, keep `level.bits()` in place of the float |
+
+`==` is wrong about such a value in two ways, and any other change to it is shown.
+
+- **A NaN in it always looks new.** Two linked nodes that have one keep a network unsettled for
+  ever, even if it isn't in the look, and a device that has one reports a change at every tick. It
+  never lasts for a dwell above 1, so the light keeps what it showed. `border` finds an edge between
+  two copies of it.
+- **A change between 0.0 and -0.0 isn't noticed.** It may never be shown, or may come along with
+  some other change at that node, though the field was reported as settled.
 
 ## What's proved
 These hold on a network of any shape, with any ids, after any history of changes and rounds. The
@@ -362,8 +378,8 @@ types of input and value, such as Int, and not with your own types or functions.
   has had for a whole dwell in a row, or the blank if there's been none. So it never takes one that
   hasn't lasted, and always takes one that has. A node that's added again starts afresh.
 - That assumes that values compare sensibly: each is the same as itself, and two that are the same
-  as a third are the same as each other. Int, F32 and F64 are proved to. A record with a NaN in a
-  private field doesn't.
+  as a third are the same as each other. Int, F32 and F64 are proved to. A value with a NaN that
+  can't be seen, in a private field or a stored function, doesn't.
 - With a dwell of 1, a network's node always shows its look, or the blank if it has none.
 - A tick that reports no change leaves the device showing what it did.
 
@@ -396,7 +412,8 @@ types of input and value, such as Int, and not with your own types or functions.
 - That news of any piece moves at most one hop in a round, and that skipping quiet nodes can't be
   seen in any piece.
 - How floats, records and variants are compared. So it's only tested that a change to one of your
-  values is always shown, and that one with a NaN comes to rest.
+  values is always shown, and that one with a NaN comes to rest, apart from the floats that can't be
+  seen.
 - That a field is accepted just by the recipes that it belongs to, within the limits under "The
   pieces". Their calls are compared by a SHA-256 hash.
 - That a dwell changes no field or packet, and nothing in a report but what it says of the look.

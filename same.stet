@@ -5,10 +5,11 @@ import type_parts { Array }
 
 // Any type that has `==` meets this. Floats are compared by their bits, wherever they can be seen.
 // A record with private fields can let them be seen, with the line `Color is Same { may read }`.
+// Nothing can see a stored function's arguments.
 pub trait Same: Equal reads { is_same(self, other: Self) -> Bool uses nothing }
 
 // Whether each value is the same as itself, and two that are the same match the same others. A
-// record with a NaN in a private field isn't even the same as itself.
+// value with a NaN that can't be seen isn't even the same as itself.
 pub spec fn is_consistent<T: Same>() -> Bool {
   (every a: T { a.is_same(a) }) and every a: T, b: T, c: T {
     if a.is_same(b) { a.is_same(c) == b.is_same(c) }
@@ -116,7 +117,9 @@ every wrapper of Same is Same {
   }
 }
 
-// That leaves numbers, text, Sets, which can't hold a float, and whatever else hides its parts.
+// That leaves numbers, text, Sets, which can't hold a float, and whatever else hides its parts,
+// such as a stored function. Two that each hold a NaN have to count as different, since they may
+// differ in another part.
 every other type is Same {
   fn is_same(self, other: Self) -> Bool { self == other }
 }
