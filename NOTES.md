@@ -1,8 +1,7 @@
 # Notes
 
 ## Open questions about the spec
-- Should a tick report a change while a new value is only waiting out its dwell? Today it doesn't,
-  just as it doesn't while a packet's patience runs down. It reports the tick that shows the value.
+None.
 
 ## Rules that must always hold
 1. A node acts only on its own id and input, and on what its neighbors said in the last round. For
@@ -74,5 +73,6 @@
 - A packet whose checksum is right is still damaged if it can't be read, or counts hops past a cap.
 - Once a sender's packet is dropped, its next one is taken, however old that is.
 - A tick reports a change in what a device passes on or shows, even if no field changed. Gaining or
-  losing a neighbor isn't a change in itself.
+  losing a neighbor isn't a change in itself, and nor is waiting out a dwell: the tick that shows
+  the new value reports it.
 - The order in which a device heard its neighbors makes no difference to a tick.
