@@ -1,5 +1,5 @@
 // What a device makes of the packets that it hears, and when.
-import patterns { Device }
+import patterns { Device, Recipe }
 import ./coats { Coat, Light, step }
 import ./refusals { is_refused, panics }
 
@@ -237,4 +237,26 @@ test "a coat's packets are small, and no longer for 50 more pieces of stripes" {
     _ = step(edit plain_line, cut)
     _ = step(edit striped_line, cut)
   }
+}
+
+test "a device with a patience below 1 panics" {
+  coat = Coat.new()
+  patience = each(1, 0)
+  expect panics(() => {
+    _ = Light.new(coat.recipe, coat.look, :dark, 10, true, patience)
+  }) == (patience < 1)
+}
+
+test "a link that's heard only one way can leave two leaders side by side" {
+  (hearer, leading) = each((0, [false, true]), (1, [true, true]))
+  var recipe = Recipe<Int, Int>.new()
+  leaders = recipe.leaders(recipe.everywhere(), spacing: 2)
+  look = recipe.solid(1)
+  var pair = List.filled_by(2, id => Device.new(recipe, look, 0, id, input: 0, patience: 1))
+  for _ in 0..10 {
+    pair[hearer].hear(pair[1 - hearer].packet())
+    for edit device in pair { _ = device.tick() }
+  }
+
+  expect pair.map(device => device.is_in(leaders)) == leading
 }

@@ -1,4 +1,5 @@
 import patterns { Hops, NotSettled, Number }
+import ./refusals { error_text }
 import ./shapes { Letters, Lights, is_letter, line, numbers }
 
 // A line of nodes that measure their distance from an S.
@@ -68,4 +69,12 @@ test "a call about a node that isn't there is refused" {
   expect lights.neighbors(7) fails :unknown_node(7)
   expect lights.has(1) and not lights.has(7) and lights.neighbors(0) == [1]
   expect lights.settle(0) == 0 and numbers(lights, distance) == "01"
+}
+
+test "a network's errors say what was wrong" {
+  var (lights, _) = measuring("S.....", 20)
+  expect error_text(() => lights.remove(7)) == "the network has no node 7"
+  expect error_text(() => lights.add(0, '.')) == "the network already has a node 0"
+  expect error_text(() => _ = lights.settle(2))
+    == "the network is still settling after max_rounds, which is 2"
 }

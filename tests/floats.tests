@@ -232,6 +232,11 @@ fn have_border<Value: Owned + Copy + Same>(a: Value, b: Value) -> Bool {
   lights.is_in(edge, 0)
 }
 
+test "two zeros have a border only in values that hold a NaN too" {
+  expect have_border([nan, 0.0].list(), [nan, -0.0].list())
+  expect not have_border([1.0, 0.0].list(), [1.0, -0.0].list())
+}
+
 test "maps and deques have a border just where lists of the same floats do" {
   var lists: List<List<F64>> = [[]]
   for first in odd_floats {

@@ -52,3 +52,21 @@ test "a lost leader is replaced" {
   _ = lights.settle(100)
   expect leaders(lights).size == 1
 }
+
+// Lights 1 to 3 are candidates too, until they hear that they're near light 0.
+fn electing_away_from_the_end(seed: Int) -> Lights {
+  var recipe = Letters.new()
+  candidates = recipe.outside(recipe.near(recipe.marked(is_letter(_, 'S')), 3))
+  look = recipe.only_in(recipe.solid('L'), recipe.leaders(candidates, spacing: 1000, seed))
+  line(recipe, look, "S.........")
+}
+
+test "a large spacing can delay a new network's first leader" {
+  var lights = electing_away_from_the_end(seed: 3)
+  for _ in 0..500 { lights.step() }
+  expect leaders(lights).is_empty()
+  expect 500 + lights.settle(1000) == 1009 and leaders(lights) == [6]
+
+  var luckier = electing_away_from_the_end(seed: 0)
+  expect luckier.settle(1000) == 6 and leaders(luckier) == [5]
+}

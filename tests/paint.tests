@@ -1,7 +1,8 @@
 import patterns { Network, Recipe }
 import sim
 import tasks
-import ./shapes { Letters, is_letter, line, numbers, picture, settled_line }
+import ./refusals { panics }
+import ./shapes { Letters, Lights, is_letter, line, numbers, picture, settled_line }
 
 fn offset_from_m(letter: Char) -> Int { Int(letter) - Int('m') }
 fn same_letter(letter: Char) -> Char { letter }
@@ -96,4 +97,43 @@ fn misuse(mistake: Int, least: Int) {
     3 => _ = recipe.stripes(recipe.own_id(), least, ['o'])
     else => _ = recipe.stripes(recipe.own_id(), 1, List.filled(least, 'o'))
   }
+}
+
+test "a cap above 2^56 is a mistake" {
+  cap = each(1 << 56, (1 << 56) + 1)
+  expect panics(() => {
+    var recipe = Letters.new()
+    _ = recipe.distance(recipe.everywhere(), cap)
+  }) == (cap > 1 << 56)
+}
+
+const six_letters: List<Char> = ['a', 'b', 'c', 'd', 'e', 'f']
+
+fn letter_at(depth: Int) -> Char { six_letters[depth] }
+
+// Six settled lights, whose link from 2 to 3 has just been cut. A 9 hides each one's letter.
+fn cut_under_a_solid(is_masked: Bool) -> Lights {
+  var recipe = Letters.new()
+  source = recipe.marked(is_letter(_, 'S'))
+  depth = recipe.distance(source, cap: 20)
+  position = if is_masked { recipe.only_in(depth, recipe.near(source, 5)) } else { depth }
+  look = recipe.overlay(recipe.solid('9'), recipe.shade(position, letter_at))
+  var lights = settled_line(recipe, look, "S.....")
+  lights.unlink(2, 3)
+  lights
+}
+
+test "a function is given the passing numbers of a healing distance, even where it's hidden" {
+  var lights = cut_under_a_solid(is_masked: false)
+  lights.step()
+  expect panics(() => {
+    var later = copy lights
+    later.step()
+  })
+}
+
+test "a mask keeps those numbers from it" {
+  var lights = cut_under_a_solid(is_masked: true)
+  _ = lights.settle(30)
+  expect picture(lights) == "999999"
 }

@@ -19,3 +19,9 @@ pub fn panics<E: Copy>(call: concurrent fn() fails E) -> Bool {
   tasks.isolated(call) catch tasks.StopReport(_) { return true }
   false
 }
+
+// What a call's error says, or none if it succeeds.
+pub fn error_text<E: Shown>(call: fn() fails E) -> Text? {
+  call() catch e { return "{e}" }
+  none
+}

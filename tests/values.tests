@@ -1,6 +1,6 @@
 // A change anywhere in a user's value is shown, however large the value and however small the
 // change.
-import patterns { Network, Recipe, Same }
+import patterns { Device, Network, Recipe, Same }
 
 fn own_value<Value: Copy>(value: Value) -> Value { value }
 
@@ -106,4 +106,24 @@ test "a change to any one bit of a float is shown" {
   for bit in 0..32 {
     expect_shown(F32(3), F32.from_bits(F32(3).bits() ^ (u32(1) << bit)))
   }
+}
+
+test "a map whose entries only change their order hasn't changed, on a network or a device" {
+  red_first = Map<Text, Int>.of_pairs([("red", 1), ("gold", 2)])
+  gold_first = Map<Text, Int>.of_pairs([("gold", 2), ("red", 1)])
+  var recipe = Recipe<Map<Text, Int>, Map<Text, Int>>.new()
+  look = recipe.painted(own_value)
+
+  var light = Network.new(recipe, look, Map())
+  light.add(0, red_first)
+  _ = light.settle(9)
+  light.set_input(0, gold_first)
+  expect light.is_settled()
+  light.step()
+  expect light.value(0).keys() == ["red", "gold"]
+
+  var device = Device.new(recipe, look, Map(), id: 0, red_first, patience: 1)
+  expect device.tick()
+  device.set_input(gold_first)
+  expect not device.tick() and device.value().keys() == ["red", "gold"]
 }
