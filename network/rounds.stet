@@ -22,7 +22,7 @@ pub fn Network.step(edit self) {
   claim if (old self).is_quiet() { identical(@nodes, old @nodes) and @is_quiet() }
   claim if (old self).is_at_rest() { @is_at_rest() }
 
-  @send(@next_changes())
+  @finish_round(@next_changes())
 }
 
 // The next round's messages, for the nodes that have something different to say.
@@ -60,7 +60,7 @@ fn Network.next_message(self, id: NodeId) -> Message<Value> {
   update(@recipe.pieces, id, @nodes[id].input, heard)
 }
 
-fn Network.send(edit self, take changes: List<Change<Value>>) {
+fn Network.finish_round(edit self, take changes: List<Change<Value>>) {
   proved require @is_next(changes)
   claim if (old changes).is_empty() { identical(@nodes, old @nodes) and @awake.is_empty() }
   claim if (old changes).is_empty() and (old @waits).is_empty() { @waits.is_empty() }
@@ -68,7 +68,21 @@ fn Network.send(edit self, take changes: List<Change<Value>>) {
   claim @is_unchanged(old self)
   claim every id, node in @nodes { (old self).may_say(id, node.message) }
 
-  if @dwell > 1 { @waits = @next_waits(changes) }
+  // The dwells go first, since they compare each new look with the one that `send` replaces.
+  @advance_dwells(changes)
+  @send(changes)
+}
+
+// Makes each change its node's last message, and wakes just the nodes that will hear one.
+fn Network.send(edit self, take changes: List<Change<Value>>) {
+  proved require @is_next(changes)
+  claim if (old changes).is_empty() { identical(@nodes, old @nodes) and @awake.is_empty() }
+  claim @is_unchanged(old self)
+  claim every id, node in @nodes { (old self).may_say(id, node.message) }
+  claim every id, node in @nodes {
+    identical(node.message[..], said_after(old @nodes, old changes, id))
+  }
+
   @awake.clear()
   for at, change in take changes {
     invariant @is_unchanged(old self)
@@ -94,12 +108,6 @@ fn Network.send(edit self, take changes: List<Change<Value>>) {
 
     @awake.add_all(@graph.neighbors[change.id])
     @nodes[change.id].message = change.message
-  }
-
-  prove every id, _ in @nodes { (old self).counts(id, @waits.get(id), said(@nodes, id)) } by {
-    if @dwell == 1 {
-      needs_no_wait((old self).look_at(id), @look_at(id), @blank, 1)
-    }
   }
 
   prove every id, linked in @graph.neighbors {
@@ -137,7 +145,7 @@ pub fn Network.settle(edit self, max_rounds: Size) -> Size fails NotSettled {
     changes = @next_changes()
     if changes.is_empty() and @waits.is_empty() { break }
     if rounds >= max_rounds { fail NotSettled { max_rounds } }
-    @send(changes)
+    @finish_round(changes)
     rounds += 1
   }
 

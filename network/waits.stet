@@ -2,6 +2,29 @@
 
 part of network
 
+// Counts a round that makes these changes toward every light's dwell.
+fn Network.advance_dwells(edit self, changes: [Change<Value>]) {
+  claim identical(self, Network { ..old self, waits: @waits })
+  claim if changes.is_empty() and (old @waits).is_empty() { @waits.is_empty() }
+  claim (old self).counts_changes(changes, @waits)
+
+  // With a dwell of 1 no light ever waits, so this spares a lookup for every change.
+  if @dwell > 1 { @waits = @next_waits(changes) }
+
+  prove every id, _ in @nodes {
+    (old self).counts(id, @waits.get(id), said_after(@nodes, changes, id))
+  } by {
+    if @dwell == 1 {
+      needs_no_wait(
+        @look_at(id),
+        said_after(@nodes, changes, id).get(@look) else Cell {},
+        @blank,
+        1,
+      )
+    }
+  }
+}
+
 // The nodes that will be waiting after a round that makes these changes.
 fn Network.next_waits(self, changes: [Change<Value>]) -> Map<NodeId, Wait<Value>> {
   claim every id, _ in result { @nodes.has(id) }
