@@ -15,7 +15,7 @@ import ./node {
   Election, Piece, Slot, Spread, counts_from, elects_from, has_reading, hops_in, number_in, obeys,
   rivals_in, update,
 }
-import ./progress { Progress, has_no_news }
+import ./progress { Progress, field_has_no_news }
 import ./recipe { Field, Number, Paint, Recipe, Region }
 import ./same { Same, is_consistent }
 
@@ -189,7 +189,7 @@ pub fn Network.value(self, id: NodeId) -> Value fails NodeError {
   }
 
   // No node is left on an old value, once the network has settled or if it has no dwell.
-  claim if succeeds and (@is_at_rest() or @dwell == 1) {
+  claim if succeeds and (@has_no_news_or_waits() or @dwell == 1) {
     identical(result, value_in(@look_at(id), @blank))
   }
 

@@ -28,14 +28,14 @@ internal fn report<Input: Owned, Value: Owned + Copy + Equal>(
 
   // It's settled everywhere just if there's no news under it.
   claim every slot, activity in result.pieces {
-    activity.settling.is_empty() == has_no_news(recipe.pieces, changing, slot)
+    activity.settling.is_empty() == field_has_no_news(recipe.pieces, changing, slot)
   }
 
   var activities = List<Activity>()
   for slot, piece in recipe.pieces {
     invariant activities.size == slot
     invariant every earlier, activity in activities {
-      activity.settling.is_empty() == has_no_news(recipe.pieces, changing, earlier)
+      activity.settling.is_empty() == field_has_no_news(recipe.pieces, changing, earlier)
     }
 
     invariant every earlier in 0..slot {
@@ -48,7 +48,7 @@ internal fn report<Input: Owned, Value: Owned + Copy + Equal>(
       )
     }
 
-    // A node that's quiet now can still be disturbed, by a change within the piece's reach.
+    // A node that has no news now can still be disturbed, by a change within the piece's reach.
     var disturbed = copy changing[slot]
     read_slots = operands(piece)
     for at, operand in read_slots {
@@ -76,23 +76,26 @@ internal fn report<Input: Owned, Value: Owned + Copy + Equal>(
 }
 
 // Whether `report` would find a piece settling nowhere. That's so if neither it nor any that it's
-// built from has news, so there's no need to see how far the news could reach.
-internal fn is_calm<Input: Owned, Value: Owned>(
+// built from has news, so there's no need to see how far the news could reach. Like `report`, it
+// knows nothing of waiting lights.
+internal fn finds_no_field_news<Input: Owned, Value: Owned>(
   pieces: [Piece<Input, Value>],
   changing: [Set<NodeId>],
   wanted: Slot,
 ) -> Bool {
-  claim result == has_no_news(pieces, changing, wanted)
+  claim result == field_has_no_news(pieces, changing, wanted)
 
-  var calm = List<Bool>()
+  var answers = List<Bool>()
   for slot, piece in pieces[..=wanted] {
-    invariant calm.size == slot
-    invariant every earlier, was_calm in calm { was_calm == has_no_news(pieces, changing, earlier) }
+    invariant answers.size == slot
+    invariant every earlier, answer in answers {
+      answer == field_has_no_news(pieces, changing, earlier)
+    }
 
-    calm.push(changing[slot].is_empty() and operands(piece).all(operand => calm[operand]))
+    answers.push(changing[slot].is_empty() and operands(piece).all(operand => answers[operand]))
   }
 
-  calm[wanted]
+  answers[wanted]
 }
 
 // Has the look settling at a node that doesn't show it yet, and changing there if the next round
@@ -104,7 +107,8 @@ internal fn Progress.add_wait(edit self, look: Slot, id: NodeId, is_ending: Bool
   }
 
   claim every slot: Int {
-    @is_final(slot) == ((old self).is_final(slot) and slot != look)
+    @field_has_no_news_or_waits(slot)
+      == ((old self).field_has_no_news_or_waits(slot) and slot != look)
   }
 
   @pieces[look].settling.add(id)
@@ -113,7 +117,7 @@ internal fn Progress.add_wait(edit self, look: Slot, id: NodeId, is_ending: Bool
 
 // Whether a field, and all that it's built from, has stopped changing at every node.
 pub fn Progress.is_settled<Kind>(self, field: Field<Kind>) -> Bool {
-  claim result == @is_final(field.slot)
+  claim result == @field_has_no_news_or_waits(field.slot)
 
   @of(field).settling.is_empty()
 }
@@ -189,12 +193,13 @@ internal spec fn Progress.is_settling(self, slot: Int, id: NodeId) -> Bool {
   @pieces.get(slot) is some(activity) and activity.settling.has(id)
 }
 
-internal spec fn Progress.is_final(self, slot: Int) -> Bool {
+// Whether a report has a field settled: there's no news of it, and no light waits to show it.
+internal spec fn Progress.field_has_no_news_or_waits(self, slot: Int) -> Bool {
   @pieces.get(slot) is some(activity) and activity.settling.is_empty()
 }
 
-// Whether a piece has no news, and nor has any that it's built from.
-internal spec fn has_no_news<Input: Owned, Value: Owned>(
+// Whether a piece has no news, and nor has any that it's built from. A light may still be waiting.
+internal spec fn field_has_no_news<Input: Owned, Value: Owned>(
   pieces: [Piece<Input, Value>],
   changing: [Set<NodeId>],
   slot: Int,
@@ -203,7 +208,7 @@ internal spec fn has_no_news<Input: Owned, Value: Owned>(
 
   piece = pieces.get(slot) else return false
   changing.get(slot) is some(news) and news.is_empty() and every operand in operands(piece) {
-    operand < slot and has_no_news(pieces, changing, operand)
+    operand < slot and field_has_no_news(pieces, changing, operand)
   }
 }
 

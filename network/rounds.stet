@@ -18,9 +18,9 @@ pub fn Network.step(edit self) {
     }
   }
 
-  // Settled fields stay as they are, and so does a settled network.
-  claim if (old self).is_quiet() { identical(@nodes, old @nodes) and @is_quiet() }
-  claim if (old self).is_at_rest() { @is_at_rest() }
+  // Fields stay as they are once there's no news, and a settled network stays settled.
+  claim if (old self).has_no_news() { identical(@nodes, old @nodes) and @has_no_news() }
+  claim if (old self).has_no_news_or_waits() { @has_no_news_or_waits() }
 
   @finish_round(@next_changes())
 }
@@ -28,7 +28,7 @@ pub fn Network.step(edit self) {
 // The next round's messages, for the nodes that have something different to say.
 fn Network.next_changes(self) -> List<Change<Value>> {
   claim @is_next(result)
-  claim result.is_empty() == @is_quiet()
+  claim result.is_empty() == @has_no_news()
 
   var changes = List<Change<Value>>()
   for id in @awake {
@@ -132,8 +132,11 @@ NotSettled is Shown {
 // If it fails, it has still run those rounds, and another call carries on from there.
 pub fn Network.settle(edit self, max_rounds: Size) -> Size fails NotSettled {
   claim @is_unchanged(old self)
-  claim if (old self).is_at_rest() { succeeds and result == 0 and identical(@nodes, old @nodes) }
-  claim succeeds == @is_at_rest()
+  claim if (old self).has_no_news_or_waits() {
+    succeeds and result == 0 and identical(@nodes, old @nodes)
+  }
+
+  claim succeeds == @has_no_news_or_waits()
   claim if succeeds {
     @has_exact_marks() and @has_exact_distances() and @has_exact_leaders()
   }
@@ -150,7 +153,7 @@ pub fn Network.settle(edit self, max_rounds: Size) -> Size fails NotSettled {
   }
 
   @awake.clear()
-  proof stillness_is_exact(self)
-  proof stillness_has_winners(self)
+  proof no_news_means_exact_distances(self)
+  proof no_news_means_exact_leaders(self)
   rounds
 }

@@ -32,13 +32,6 @@ spec fn is_pair(x: NodeId, y: NodeId, a: NodeId, b: NodeId) -> Bool {
   (x == a and y == b) or (x == b and y == a)
 }
 
-spec fn Network.is_at_rest(self) -> Bool { @is_quiet() and @waits.is_empty() }
-
-// Whether the nodes that a round would visit would only repeat their last messages.
-spec fn Network.is_quiet(self) -> Bool {
-  every id in @awake { repeats(@next_message(id), @nodes[id].message) }
-}
-
 // Whether each marked region is just the nodes whose input passes its test.
 spec fn Network.has_exact_marks(self) -> Bool {
   every slot, piece in @recipe.pieces {

@@ -129,7 +129,7 @@ proof fn one_node<Input: Owned, Value: Owned + Copy + Same>(
 }
 
 // A network that a round wouldn't change has, in effect, run for as many rounds as are needed.
-proof fn stillness_is_exact<Input: Owned, Value: Owned + Copy + Same>(
+proof fn no_news_means_exact_distances<Input: Owned, Value: Owned + Copy + Same>(
   network: Network<Input, Value>,
 ) {
   require every id, node in network.nodes { network.may_say(id, node.message) }
@@ -141,12 +141,12 @@ proof fn stillness_is_exact<Input: Owned, Value: Owned + Copy + Same>(
     }
   } by {
     if piece is :distance(spread) {
-      still_up_to(network, slot, spread, network.members(spread.sources), spread.cap)
+      no_news_is_right_up_to(network, slot, spread, network.members(spread.sources), spread.cap)
     }
   }
 }
 
-proof fn still_up_to<Input: Owned, Value: Owned + Copy + Same>(
+proof fn no_news_is_right_up_to<Input: Owned, Value: Owned + Copy + Same>(
   network: Network<Input, Value>,
   slot: Int,
   spread: Spread,
@@ -159,6 +159,9 @@ proof fn still_up_to<Input: Owned, Value: Owned + Copy + Same>(
   claim if limit == spread.cap { network.is_exact(slot, sources, spread.cap) }
   decreases limit
 
-  if limit > 0 { still_up_to(network, slot, spread, sources, limit - 1) }
+  if limit > 0 {
+    no_news_is_right_up_to(network, slot, spread, sources, limit - 1)
+  }
+
   one_hop_further(network, network, slot, spread, sources, limit)
 }

@@ -356,7 +356,7 @@ proof fn all_have_had_a_turn<Input: Owned, Value: Owned + Copy + Same>(
 }
 
 // A network that a round wouldn't change has, in effect, run for as many rounds as are needed.
-proof fn stillness_has_winners<Input: Owned, Value: Owned + Copy + Same>(
+proof fn no_news_means_exact_leaders<Input: Owned, Value: Owned + Copy + Same>(
   network: Network<Input, Value>,
 ) {
   require every id, node in network.nodes { network.may_say(id, node.message) }
@@ -369,13 +369,13 @@ proof fn stillness_has_winners<Input: Owned, Value: Owned + Copy + Same>(
       spec contest = network.contest_for(vote)
       spec rounds = vote.spacing * network.graph.neighbors.size + 1
       vote_for_slot(network, network, slot, contest)
-      still_for(network, slot, contest, rounds)
+      no_news_is_right_after(network, slot, contest, rounds)
       all_have_had_a_turn(network, slot, contest, rounds)
     }
   }
 }
 
-proof fn still_for<Input: Owned, Value: Owned + Copy + Same>(
+proof fn no_news_is_right_after<Input: Owned, Value: Owned + Copy + Same>(
   network: Network<Input, Value>,
   slot: Int,
   contest: Contest,
@@ -386,7 +386,7 @@ proof fn still_for<Input: Owned, Value: Owned + Copy + Same>(
   decreases rounds
 
   if rounds > 0 {
-    still_for(network, slot, contest, rounds - 1)
+    no_news_is_right_after(network, slot, contest, rounds - 1)
     one_round_later(network, network, slot, contest, rounds - 1)
   }
 }
