@@ -19,7 +19,7 @@ pub fn next_wait<Value: Owned + Copy + Same>(
   blank: Value,
   dwell: Dwell,
 ) -> Wait<Value>? {
-  claim counts_round(wait, before, result, now, blank, dwell)
+  claim is_next_wait(wait, before, result, now, blank, dwell)
 
   shown = shown_cell(wait, before)
   rounds = if wait is some(earlier) and look_alike(now, before, blank) {
@@ -85,7 +85,7 @@ pub spec fn has_had<Value: Owned + Copy + Same>(
 }
 
 // Whether a round adds just the light's new value to those that it has had, whatever they were.
-pub spec fn counts_round<Value: Owned + Copy + Same>(
+pub spec fn is_next_wait<Value: Owned + Copy + Same>(
   wait: Wait<Value>?,
   before: Cell<Value>,
   next: Wait<Value>?,
@@ -110,5 +110,5 @@ pub proof fn needs_no_wait<Value: Owned + Copy + Same>(
   dwell: Int,
 ) {
   require dwell == 1 or (dwell > 1 and identical(now, before))
-  claim counts_round(none, before, none, now, blank, dwell)
+  claim is_next_wait(none, before, none, now, blank, dwell)
 }

@@ -192,15 +192,15 @@ pub spec fn obeys<Input: Owned, Value: Owned>(
 ) -> Bool {
   match piece {
     :marked(is_marked) => has_reading(own, slot) == is_marked(input)
-    :distance(spread) => counts_from(own, heard, slot, spread)
-    :leaders(vote) => elects_from(own, heard, slot, vote, rank_of(id, vote.seed))
+    :distance(spread) => obeys_distance(own, heard, slot, spread)
+    :leaders(vote) => obeys_leaders(own, heard, slot, vote, rank_of(id, vote.seed))
     else => true
   }
 }
 
 // The rule for a distance: a source is at 0, and any other node is one past its nearest neighbor,
 // unless that's over the cap.
-pub spec fn counts_from<Value: Owned>(
+pub spec fn obeys_distance<Value: Owned>(
   own: [Cell<Value>],
   heard: [[Cell<Value>]],
   slot: Int,
@@ -225,7 +225,7 @@ pub spec fn counts_from<Value: Owned>(
 // The rule for leaders: a candidate leads unless it hears of a better leader within the spacing. A
 // leader tells of itself. Any other node tells only of leaders that it heard of, and leaves one out
 // only for another that's as near and as good.
-pub spec fn elects_from<Value: Owned>(
+pub spec fn obeys_leaders<Value: Owned>(
   own: [Cell<Value>],
   heard: [[Cell<Value>]],
   slot: Int,

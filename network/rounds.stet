@@ -27,7 +27,7 @@ pub fn Network.step(edit self) {
 
 // The next round's messages, for the nodes that have something different to say.
 fn Network.next_changes(self) -> List<Change<Value>> {
-  claim @is_next(result)
+  claim @are_next_changes(result)
   claim result.is_empty() == @has_no_news()
 
   var changes = List<Change<Value>>()
@@ -61,10 +61,13 @@ fn Network.next_message(self, id: NodeId) -> Message<Value> {
 }
 
 fn Network.finish_round(edit self, take changes: List<Change<Value>>) {
-  proved require @is_next(changes)
+  proved require @are_next_changes(changes)
   claim if (old changes).is_empty() { identical(@nodes, old @nodes) and @awake.is_empty() }
   claim if (old changes).is_empty() and (old @waits).is_empty() { @waits.is_empty() }
-  claim every id, _ in @nodes { (old self).counts(id, @waits.get(id), said(@nodes, id)) }
+  claim every id, _ in @nodes {
+    (old self).is_next_wait(id, @waits.get(id), said(@nodes, id))
+  }
+
   claim @is_unchanged(old self)
   claim every id, node in @nodes { (old self).may_say(id, node.message) }
 
@@ -75,7 +78,7 @@ fn Network.finish_round(edit self, take changes: List<Change<Value>>) {
 
 // Makes each change its node's last message, and wakes just the nodes that will hear one.
 fn Network.send(edit self, take changes: List<Change<Value>>) {
-  proved require @is_next(changes)
+  proved require @are_next_changes(changes)
   claim if (old changes).is_empty() { identical(@nodes, old @nodes) and @awake.is_empty() }
   claim @is_unchanged(old self)
   claim every id, node in @nodes { (old self).may_say(id, node.message) }

@@ -80,7 +80,7 @@ spec fn Network.is_member(self, slot: Int, id: NodeId) -> Bool {
 spec fn Network.number_at(self, slot: Int, id: NodeId) -> Int? { number_in(said(@nodes, id), slot) }
 
 // Whether some changes leave every node with a message that it may say in the next round.
-spec fn Network.is_next(self, changes: [Change<Value>]) -> Bool {
+spec fn Network.are_next_changes(self, changes: [Change<Value>]) -> Bool {
   (every change in changes { @may_say(change.id, change.message) }) and every id, node in @nodes {
     @may_say(id, node.message) or any change in changes { change.id == id }
   }

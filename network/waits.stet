@@ -6,13 +6,13 @@ part of network
 fn Network.advance_dwells(edit self, changes: [Change<Value>]) {
   claim identical(self, Network { ..old self, waits: @waits })
   claim if changes.is_empty() and (old @waits).is_empty() { @waits.is_empty() }
-  claim (old self).counts_changes(changes, @waits)
+  claim (old self).are_next_waits(changes, @waits)
 
   // With a dwell of 1 no light ever waits, so this spares a lookup for every change.
   if @dwell > 1 { @waits = @next_waits(changes) }
 
   prove every id, _ in @nodes {
-    (old self).counts(id, @waits.get(id), said_after(@nodes, changes, id))
+    (old self).is_next_wait(id, @waits.get(id), said_after(@nodes, changes, id))
   } by {
     if @dwell == 1 {
       needs_no_wait(
@@ -29,24 +29,24 @@ fn Network.advance_dwells(edit self, changes: [Change<Value>]) {
 fn Network.next_waits(self, changes: [Change<Value>]) -> Map<NodeId, Wait<Value>> {
   claim every id, _ in result { @nodes.has(id) }
   claim if changes.is_empty() and @waits.is_empty() { result.is_empty() }
-  claim @counts_changes(changes, result)
+  claim @are_next_waits(changes, result)
 
   var waits = Map<NodeId, Wait<Value>>()
   for id, _ in @waits {
     invariant every other, _ in waits { @waits.has(other) and not _rest.has(other) }
     invariant every other, _ in @waits {
-      _rest.has(other) or @counts(other, waits.get(other), said(@nodes, other))
+      _rest.has(other) or @is_next_wait(other, waits.get(other), said(@nodes, other))
     }
 
     if @wait_after(id, @nodes[id].message) is some(wait) { waits[id] = wait }
   }
 
-  prove every id, _ in @nodes { @counts(id, waits.get(id), said(@nodes, id)) } by {
+  prove every id, _ in @nodes { @is_next_wait(id, waits.get(id), said(@nodes, id)) } by {
     needs_no_wait(@look_at(id), @look_at(id), @blank, @dwell)
   }
 
   for at, change in changes {
-    invariant @counts_changes(changes[..at], waits)
+    invariant @are_next_waits(changes[..at], waits)
 
     match @wait_after(change.id, change.message) {
       some(wait) => waits[change.id] = wait
@@ -58,7 +58,7 @@ fn Network.next_waits(self, changes: [Change<Value>]) -> Map<NodeId, Wait<Value>
 }
 
 fn Network.wait_after(self, id: NodeId, message: [Cell<Value>]) -> Wait<Value>? {
-  claim @nodes.has(id) and @counts(id, result, message)
+  claim @nodes.has(id) and @is_next_wait(id, result, message)
 
   next_wait(@waits.get(id), @nodes[id].message[@look], message[@look], @blank, @dwell)
 }
@@ -75,14 +75,17 @@ spec fn Network.look_at(self, id: NodeId) -> Cell<Value> {
 }
 
 // Whether a node's next wait is right for its next message.
-spec fn Network.counts(self, id: NodeId, next: Wait<Value>?, message: [Cell<Value>]) -> Bool {
-  counts_round(@waits.get(id), @look_at(id), next, message.get(@look) else Cell {}, @blank, @dwell)
+spec fn Network.is_next_wait(self, id: NodeId, next: Wait<Value>?, message: [Cell<Value>]) -> Bool {
+  is_next_wait(@waits.get(id), @look_at(id), next, message.get(@look) else Cell {}, @blank, @dwell)
 }
 
-spec fn Network.counts_changes(
+// Whether every node's next wait is right for a round that makes these changes.
+spec fn Network.are_next_waits(
   self,
   changes: [Change<Value>],
   next: Map<NodeId, Wait<Value>>,
 ) -> Bool {
-  every id, _ in @nodes { @counts(id, next.get(id), said_after(@nodes, changes, id)) }
+  every id, _ in @nodes {
+    @is_next_wait(id, next.get(id), said_after(@nodes, changes, id))
+  }
 }

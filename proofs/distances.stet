@@ -71,7 +71,7 @@ spec fn is_round<Input: Owned, Value: Owned + Copy + Same>(
   spread: Spread,
 ) -> Bool {
   identical(after.graph, before.graph) and every id, linked in before.graph.neighbors {
-    counts_from(said(after.nodes, id), heard_from(linked, before.nodes), slot, spread)
+    obeys_distance(said(after.nodes, id), heard_from(linked, before.nodes), slot, spread)
   }
 }
 
@@ -123,7 +123,7 @@ proof fn one_node<Input: Owned, Value: Owned + Copy + Same>(
   claim after.says_within(slot, id, hops) == after.graph.reaches(id, sources, hops)
 
   spec linked = before.graph.neighbors[id]
-  prove counts_from(said(after.nodes, id), heard_from(linked, before.nodes), slot, spread)
+  prove obeys_distance(said(after.nodes, id), heard_from(linked, before.nodes), slot, spread)
   prove after.says_within(slot, id, hops)
     == (sources.has(id) or any other in linked { before.says_within(slot, other, hops - 1) })
 }

@@ -132,7 +132,7 @@ spec fn is_vote<Input: Owned, Value: Owned + Copy + Same>(
     and identical(after.graph, contest.graph)
     and after.has_members(contest.vote.candidates, contest.candidates)
     and every id, linked in contest.graph.neighbors {
-      elects_from(
+      obeys_leaders(
         said(after.nodes, id),
         heard_from(linked, before.nodes),
         slot,
@@ -195,7 +195,7 @@ proof fn decides_rightly<Input: Owned, Value: Owned + Copy + Same>(
     any rival in before.rivals_at(slot, other) { beats(rival, rank, spacing) }
   }
 
-  prove elects_from(
+  prove obeys_leaders(
     said(after.nodes, id),
     heard_from(linked, before.nodes),
     slot,
@@ -249,7 +249,7 @@ proof fn passes_on_truth<Input: Owned, Value: Owned + Copy + Same>(
   claim after.tells_the_truth(slot, contest, rounds + 1, id)
 
   spec linked = contest.graph.neighbors[id]
-  prove elects_from(
+  prove obeys_leaders(
     said(after.nodes, id),
     heard_from(linked, before.nodes),
     slot,
@@ -291,7 +291,7 @@ proof fn learns_of_winners<Input: Owned, Value: Owned + Copy + Same>(
   spec linked = contest.graph.neighbors[id]
   spec rank = contest.rank(id)
   spec told = after.rivals_at(slot, id)
-  prove elects_from(
+  prove obeys_leaders(
     said(after.nodes, id),
     heard_from(linked, before.nodes),
     slot,
