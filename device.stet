@@ -111,26 +111,51 @@ pub fn Device.tick(edit self) -> Bool {
     identical((old @held)[sender], Held { ..held, ticks_left: held.ticks_left + 1 })
   }
 
-  // These are in order of id, since the first wins where two tell different news of one source.
-  heard = @neighbors().map(sender => @held[sender].message[..])
-  prove identical(heard[..], @heard())
-  message = update(@recipe.pieces, @id, @input, heard)
-  has_news = not repeats(message, @message)
-  was_waiting = @wait is not none
-  if @dwell > 1 {
-    now = if has_news { message[@look] } else { @message[@look] }
-    @wait = next_wait(@wait, @message[@look], now, @blank, @dwell)
-  }
-
-  if has_news { @message = message }
+  news = @next_news()
+  ends_wait = @advance_dwell(news)
+  has_news = news is not none
+  if take news is some(message) { @message = message }
   proof if @dwell == 1 {
     needs_no_wait((old self).look_cell(), @look_cell(), @blank, 1)
   }
 
+  @age_packets()
   @ticks += 1
+  has_news or ends_wait
+}
+
+// The device's next message, or none if it only repeats the last. A repeat can still differ in a
+// way that doesn't count, such as the order of a map. The device keeps its old message then, as a
+// network's node does, so that a tick which reports no change makes none.
+fn Device.next_news(self) -> Message<Value>? {
+  claim if result is some(message) { not repeats(message, @message) }
+  claim every slot, piece in @recipe.pieces {
+    obeys(piece, @id, @input, result else @message, @heard(), slot)
+  }
+
+  // These are in order of id, since the first wins where two tell different news of one source.
+  heard = @neighbors().map(sender => @held[sender].message[..])
+  prove identical(heard[..], @heard())
+  message = update(@recipe.pieces, @id, @input, heard)
+  if repeats(message, @message) { none } else { message }
+}
+
+// Counts a tick toward the dwell, and returns whether that ended a wait. It compares the new look
+// with the last, so call it before the news replaces the device's message.
+fn Device.advance_dwell(edit self, news: Message<Value>?) -> Bool {
+  // With a dwell of 1 the light never waits, so there's nothing to count.
+  if @dwell == 1 { return false }
+
+  was_waiting = @wait is not none
+  now = if news is some(message) { message[@look] } else { @message[@look] }
+  @wait = next_wait(@wait, @message[@look], now, @blank, @dwell)
+  was_waiting and @wait is none
+}
+
+// Drops the packets whose last tick this was, and takes a tick from the others.
+fn Device.age_packets(edit self) {
   @held.retain((_, held) => held.ticks_left > 1)
   for _, edit held in @held { held.ticks_left -= 1 }
-  has_news or (was_waiting and @wait is none)
 }
 
 // The bytes for all the device's neighbors, as of its last tick.
