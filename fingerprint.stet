@@ -1,4 +1,9 @@
 // Sums up the calls that built a recipe, in a value that's small enough for each field to carry.
+//
+// Every packet carries this hash, so if the text that's hashed ever changes, updated devices will
+// refuse those that haven't been. That text is more than the words in `describe` and in the calls
+// of `Recipe.record`. It also has the names of `stripe_at` and `zone_at`, and the way that Spread,
+// Corridor and Election print. A test holds the bytes of packets that use them all.
 
 import sha256 { sha256 }
 import ./node { Piece }

@@ -27,12 +27,16 @@ pub type Piece<Input: Owned, Value: Owned> =
   | between(Corridor)
   | leaders(Election)
 
+// These three are printed into the hash that packets carry (see fingerprint.stet). So don't rename
+// them, give them a line for Shown, or rename, add or reorder their fields.
+
 // Something that travels out from a region, for at most `cap` hops.
 pub data Spread { sources: Slot, cap: Hops }
 
 // The routes from a region down a distance to its sources, with detours of up to `slack` hops.
 pub data Corridor { starts: Slot, to_end: Slot, slack: Hops, cap: Hops }
 
+// A choice of leaders from a region.
 pub data Election { candidates: Slot, spacing: Hops, seed: Int } where spacing >= 1
 
 // Works out a node's next message.

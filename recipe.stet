@@ -121,6 +121,8 @@ pub fn Recipe.zones(edit self, starts: Region, ends: Region, count: Count, cap: 
 }
 
 // A route has one more node than it has hops, and those nodes are shared out evenly.
+//
+// Don't rename this. Its name is in the hash that packets carry (see fingerprint.stet).
 fn zone_at(from_start: Int, to_end: Int, count: Count) -> Int {
   count.mul_div(from_start, from_start + to_end + 1, :floor) else panic("a distance is negative")
 }
@@ -223,6 +225,7 @@ pub fn Recipe.stripes(
   @shade(position, stripe_at(_, width, values))
 }
 
+// Don't rename this. Its name is in the hash that packets carry (see fingerprint.stet).
 fn stripe_at<Value: Copy>(position: Int, width: Count, values: [Value]) -> Value {
   values[position.floor_div(width).floor_mod(values.size)]
 }
@@ -238,6 +241,7 @@ fn Recipe.add<Input, Value, Kind>(edit self, take piece: Piece<Input, Value>) ->
 
 // A call that's made of other pieces records itself before it adds any, so that it isn't taken for
 // those pieces. It includes any setting that it fills in to a function, where `describe` can't see.
+// Packets carry a hash of that text, so keep it as it is, even if the call is renamed.
 fn Recipe.record(edit self, call: Str) { @history = @history.after(call) }
 
 internal fn Recipe.slot_of<Input, Value, Kind>(self, field: Field<Kind>) -> Slot {
