@@ -33,7 +33,7 @@ pub type Device<Input: Owned, Value: Owned + Copy + Same + Bytes<Anywhere>> {
 }
   claim not @held.has(@id)
   claim @dwell > 1 or @wait is none
-  claim @layout.recipe == @recipe.history.short()
+  claim @layout.recipe_hash == @recipe.history.short()
 
   // No call changes what the device was made with, apart from its input.
   claim every pub method {
@@ -170,7 +170,7 @@ pub fn Device.packet(self) -> List<u8> {
 pub fn Device.hear(edit self, packet: [u8]) fails PacketError {
   claim if fails { identical(self, old self) }
   claim if not frame.is_intact(packet) { fails :damaged }
-  claim (fails :other_recipe) == is_foreign(packet, @layout.recipe)
+  claim (fails :other_recipe) == is_foreign(packet, @layout.recipe_hash)
   claim identical(@input, old @input)
   claim if @layout.read<Value>(packet) returns news { succeeds and @has_heard(news, old self) }
 

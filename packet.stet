@@ -1,5 +1,6 @@
-// Turns a device's message into bytes and back. Inside its frame, a packet has the recipe's short
-// fingerprint, the sender's id, its count of ticks, and then each cell that a neighbor reads.
+// Turns a device's message into bytes and back. Inside its frame, a packet has the recipe's hash
+// (its short fingerprint), the sender's id, its count of ticks, and then each cell that a neighbor
+// reads.
 
 import bytes { Anywhere, Bytes }
 import cursor { Cursor }
@@ -26,7 +27,7 @@ PacketError is Shown {
 pub data Packet<Value: Owned> { sender: NodeId, ticks: u64, message: Message<Value> }
 
 // How a recipe's packets are written. It has a form for each piece.
-pub type Layout { pub readonly recipe: u64, forms: List<Form> }
+pub type Layout { pub readonly recipe_hash: u64, forms: List<Form> }
 
 // What's sent of a piece's cell. Each number is the most hops that the piece ever tells of.
 type Form = unsent | reading | hops(Hops) | route(Hops) | budget(Hops) | rivals(Hops)
@@ -34,7 +35,7 @@ type Form = unsent | reading | hops(Hops) | route(Hops) | budget(Hops) | rivals(
 pub fn Layout.new<Input: Owned, Value: Owned + Copy + Equal>(
   recipe: Recipe<Input, Value>,
 ) -> Layout {
-  claim result.recipe == recipe.history.short() and result.forms.size == recipe.pieces.size
+  claim result.recipe_hash == recipe.history.short() and result.forms.size == recipe.pieces.size
   claim every slot, form in result.forms { (form is not :unsent) == is_heard(recipe.pieces, slot) }
 
   var forms = recipe.pieces.map(piece => form_of(piece))
@@ -44,7 +45,7 @@ pub fn Layout.new<Input: Owned, Value: Owned + Copy + Equal>(
     if piece is :border(field) and forms[field] is :unsent { forms[field] = :reading }
   }
 
-  Layout { recipe: recipe.history.short(), forms }
+  Layout { recipe_hash: recipe.history.short(), forms }
 }
 
 // What a piece needs of its own cell at the neighbors.
@@ -69,7 +70,7 @@ pub fn Layout.write<Value: Owned + Bytes<Anywhere>>(
   claim frame.is_intact(result)
 
   var out = List<u8>()
-  out.put_le64(@recipe)
+  out.put_le64(@recipe_hash)
   leb128.put_zigzag(edit out, sender)
   leb128.put(edit out, ticks)
   for slot, form in @forms {
@@ -124,7 +125,7 @@ fn put_reading<Value: Owned + Bytes<Anywhere>>(edit out: List<u8>, reading: Read
 pub fn Layout.read<Value: Owned + Bytes<Anywhere>>(self, packet: [u8]) -> Packet<Value>
     fails PacketError {
   claim if not frame.is_intact(packet) { fails :damaged }
-  claim (fails :other_recipe) == is_foreign(packet, @recipe)
+  claim (fails :other_recipe) == is_foreign(packet, @recipe_hash)
 
   contents = frame.unwrap(packet) else fail :damaged
   @read_contents<Value>(contents) catch cursor.Error(_) { fail :damaged }
@@ -132,7 +133,7 @@ pub fn Layout.read<Value: Owned + Bytes<Anywhere>>(self, packet: [u8]) -> Packet
 
 fn Layout.read_contents<Value: Owned + Bytes<Anywhere>>(self, contents: [u8]) -> Packet<Value> {
   var input = cursor.new(contents)
-  if input.le64() != @recipe { fail PacketError.other_recipe }
+  if input.le64() != @recipe_hash { fail PacketError.other_recipe }
   sender = input.zigzag_varint()
   ticks = input.varint()
   var message = Message<Value>()
@@ -207,7 +208,7 @@ spec fn is_heard<Input: Owned, Value: Owned>(pieces: [Piece<Input, Value>], slot
     or any piece in pieces { piece is :border(field) and field == slot }
 }
 
-// Whether a packet is intact, and starts with another fingerprint than this one.
-pub spec fn is_foreign(packet: [u8], recipe: u64) -> Bool {
-  frame.is_intact(packet) and frame.contents_of(packet).le64(0) is some(its) and its != recipe
+// Whether a packet is intact, and starts with another recipe's hash.
+pub spec fn is_foreign(packet: [u8], recipe_hash: u64) -> Bool {
+  frame.is_intact(packet) and frame.contents_of(packet).le64(0) is some(its) and its != recipe_hash
 }
