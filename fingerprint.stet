@@ -39,7 +39,7 @@ pub fn describe<Input: Owned, Value: Owned>(piece: Piece<Input, Value>) -> Text 
     :shade(amount, paint) => "shade {amount} {name_in("{paint}")}"
     :tint(base, amount, mix) => "tint {base} {amount} {name_in("{mix}")}"
     :select(amount, is_wanted) => "select {amount} {name_in("{is_wanted}")}"
-    :choose(region, inside, outside) => "choose {region} {inside} {outside}"
+    :choose(tested, if_present, if_absent) => "choose {tested} {if_present} {if_absent}"
     :border(field) => "border {field}"
     :distance(spread) => "distance {spread}"
     :copy_nearest(original, spread) => "copy_nearest {original} {spread}"

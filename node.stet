@@ -20,6 +20,9 @@ pub type Piece<Input: Owned, Value: Owned> =
   | shade(Slot, fn(Int) -> Value)
   | tint(Slot, Slot, fn(Value, Int) -> Value)
   | select(Slot, fn(Int) -> Bool)
+
+  // The second field where the first is present, and the third elsewhere. The first can be of any
+  // kind, since a region is just a field that's present at the nodes inside it.
   | choose(Slot, Slot, Slot)
   | border(Slot)
   | distance(Spread)
@@ -80,8 +83,8 @@ pub fn next_cell<Input: Owned, Value: Owned + Copy + Same>(
     :shade(amount, paint) => value_cell(paint(try own[amount].number()))
     :tint(base, amount, mix) => value_cell(mix(try own[base].value(), try own[amount].number()))
     :select(amount, is_wanted) => region_cell(is_wanted(try own[amount].number()))
-    :choose(region, inside, outside) => {
-      Cell { reading: own[if own[region].is_present() { inside } else { outside }].reading }
+    :choose(tested, if_present, if_absent) => {
+      Cell { reading: own[if own[tested].is_present() { if_present } else { if_absent }].reading }
     }
     :border(field) => {
       differs = heard.any(theirs => theirs[field].reading.contrasts_with(own[field].reading))

@@ -150,7 +150,7 @@ fn operands<Input: Owned, Value: Owned>(piece: Piece<Input, Value>) -> List<Slot
     :marked(_) | :measured(_) | :painted(_) | :constant(_) | :own_id => []
     :shade(a, _) | :select(a, _) | :border(a) => [a]
     :calculate(a, b, _) | :tint(a, b, _) => [a, b]
-    :choose(region, inside, outside) => [region, inside, outside]
+    :choose(tested, if_present, if_absent) => [tested, if_present, if_absent]
     :distance(spread) => [spread.sources]
     :copy_nearest(original, spread) => [original, spread.sources]
     :between(corridor) => [corridor.starts, corridor.to_end]

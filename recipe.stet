@@ -177,7 +177,7 @@ pub fn Recipe.overlay<Input, Value, Kind>(
   bottom: Field<Kind>,
 ) -> Field<Kind> {
   @record("overlay")
-  @choose(Region { slot: top.slot, fingerprint: top.fingerprint }, top, bottom)
+  @add(:choose(@slot_of(top), @slot_of(top), @slot_of(bottom)))
 }
 
 // The nodes that aren't in a region.
