@@ -107,6 +107,9 @@ every variant of Same is Same {
   }
 }
 
+// This is for a Box, a Frozen, or a distinct or refined type. It has to repeat the code for
+// records, since Stet lets neither a block nor a function take both shapes. Change the two
+// together.
 every wrapper of Same is Same {
   fn is_same(self, other: Self) -> Bool {
     for part in Self {
