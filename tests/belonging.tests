@@ -2,11 +2,11 @@
 // don't. A field is accepted just if the two plans agree as far as the call that made it.
 import patterns { Network, Recipe }
 import random
-import ./plans {
+import ./helpers/plans {
   AnyField, At, Built, Call, Plan, Tile, build, color_of, halved, is_end, is_even, is_start, make,
   mixed, random_plan, shade_of,
 }
-import ./refusals { is_refused }
+import ./helpers/refusals { is_refused }
 
 // Has two regions, two numbers and two paints, for another call to build on.
 const base: Plan = [:starts, :ends, :measured, :own_id, :painted, :solid(0)]

@@ -1,5 +1,7 @@
 import patterns { Count, Hops }
-import ./shapes { Letters, Lights, grid, grid_picture, is_letter, numbers, picture, settled_line }
+import ./helpers/letters as shapes {
+  Letters, Lights, grid, grid_picture, is_letter, numbers, picture, settled_line,
+}
 
 // Shows a # at each node between an A and a B.
 fn joining(rows: [Str], slack: Hops, cap: Hops) -> Lights {

@@ -1,5 +1,7 @@
 import patterns { Hops }
-import ./shapes { Letters, Lights, is_letter, members, numbers, picture, settled_line }
+import ./helpers/letters as shapes {
+  Letters, Lights, is_letter, members, numbers, picture, settled_line,
+}
 
 fn is_capital(letter: Char) -> Bool { letter is 'A'..='Z' }
 fn same_letter(letter: Char) -> Char { letter }

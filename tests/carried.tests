@@ -1,7 +1,7 @@
 // A user's value arrives at another device exactly.
 import bytes { Anywhere, Bytes }
 import patterns { Device, Recipe, Same }
-import ./coats { step }
+import ./helpers/coats { step }
 
 const nan = 0.0 / 0.0
 

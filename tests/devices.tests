@@ -1,7 +1,7 @@
 // What a device makes of the packets that it hears, and when.
 import patterns { Device, Recipe }
-import ./coats { Coat, Light, step }
-import ./refusals { is_refused, panics }
+import ./helpers/coats { Coat, Light, step }
+import ./helpers/refusals { is_refused, panics }
 
 fn colors(line: [Light]) -> Text { line.map(light => light.value().name).join(" ") }
 

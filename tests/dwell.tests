@@ -1,7 +1,7 @@
 // A network's lights show a new value only once it has lasted.
 import patterns { Dwell, Network, NotSettled, Recipe, Same }
-import ./coats { Coat, Color }
-import ./refusals { panics }
+import ./helpers/coats { Coat, Color }
+import ./helpers/refusals { panics }
 
 type Lights = Network<Bool, Color>
 

@@ -1,6 +1,6 @@
 // A field belongs to the recipes that were built by the same calls, and any other refuses it.
 import patterns { Network, Number, Paint, Recipe, Region }
-import ./refusals { is_refused }
+import ./helpers/refusals { is_refused }
 
 // Each light's input is its id.
 type Design = Recipe<Int, Int>

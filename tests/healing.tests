@@ -2,8 +2,8 @@
 // of piece, and the others are composed at random.
 import patterns { NotSettled, Progress }
 import random
-import ./plans { Settings, Tile, full_plan, some_plans }
-import ./trials { Event, Trial, busy_trial, random_event }
+import ./helpers/plans { Settings, Tile, full_plan, some_plans }
+import ./helpers/trials { Event, Trial, busy_trial, random_event }
 
 // An Event with so few ids that generated ones often name the same node.
 type Id = Int where -2 <= it < 22

@@ -1,9 +1,9 @@
 // What the small random networks never have: long distances, busy junctions and huge ids.
 import random
 import ../election { rank_of }
-import ./model { members }
-import ./plans { At, Plan, Tile }
-import ./trials { Trial }
+import ./helpers/model { members }
+import ./helpers/plans { At, Plan, Tile }
+import ./helpers/trials { Trial }
 
 const plain = Tile { is_start: false, is_end: false, shade: 0 }
 const start = Tile { ..plain, is_start: true }

@@ -2,9 +2,9 @@
 // has had on a network with no dwell, and looks back over them.
 import patterns { NotSettled }
 import random
-import ./plans { Settings, Spacing, some_plans }
-import ./swarms { Tiled, device_for, readings }
-import ./trials { Event, Trial, blank, busy_trial, random_event, random_tile }
+import ./helpers/plans { Settings, Spacing, some_plans }
+import ./helpers/swarms { Tiled, device_for, readings }
+import ./helpers/trials { Event, Trial, blank, busy_trial, random_event, random_tile }
 
 data Memory { values: List<Int> = [], shown: Int = blank }
 

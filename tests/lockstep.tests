@@ -1,8 +1,8 @@
 // Devices with a patience of 1 that run in step match a network, round for round.
 import random
-import ./plans { Plan, Settings, some_plans }
-import ./swarms { Tiled, device_for, readings }
-import ./trials { Event, Trial, random_event, random_tile }
+import ./helpers/plans { Plan, Settings, some_plans }
+import ./helpers/swarms { Tiled, device_for, readings }
+import ./helpers/trials { Event, Trial, random_event, random_tile }
 
 data Twins { trial: Trial, devices: Map<Int, Tiled> = Map() }
 

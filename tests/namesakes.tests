@@ -1,7 +1,7 @@
 // Functions that differ only in the type that they're used with. Stet gives them one name, so the
 // check of recipes can't tell them apart. README.md gives that limit, and the way round it.
 import patterns { Device, Network, Number, Paint, Recipe }
-import ./refusals { is_refused }
+import ./helpers/refusals { is_refused }
 
 trait Landmark { is_at(id: Int) -> Bool uses nothing }
 

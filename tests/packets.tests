@@ -1,8 +1,8 @@
 // What a device's packets hold, and which of them it refuses.
 import codec
 import patterns { Device, Recipe }
-import ./coats { Coat }
-import ./refusals { error_text }
+import ./helpers/coats { Coat }
+import ./helpers/refusals { error_text }
 
 // Devices are updated one at a time, so these bytes must never change. They start with the hash of
 // the recipe, which depends on some private names. See fingerprint.stet.

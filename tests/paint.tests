@@ -1,8 +1,8 @@
 import patterns { Network, Recipe }
 import sim
 import tasks
-import ./refusals { panics }
-import ./shapes { Letters, Lights, is_letter, line, numbers, picture, settled_line }
+import ./helpers/refusals { panics }
+import ./helpers/letters { Letters, Lights, is_letter, line, numbers, picture, settled_line }
 
 fn offset_from_m(letter: Char) -> Int { Int(letter) - Int('m') }
 fn same_letter(letter: Char) -> Char { letter }

@@ -1,4 +1,4 @@
-import ./shapes { Letters, is_letter, line, members, settled_line }
+import ./helpers/letters { Letters, is_letter, line, members, settled_line }
 
 test "a field settles before those that are built on it, and apart from the others" {
   var recipe = Letters.new()

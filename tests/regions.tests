@@ -1,4 +1,4 @@
-import ./shapes { Letters, is_letter, members, picture, settled_line }
+import ./helpers/letters { Letters, is_letter, members, picture, settled_line }
 
 fn is_even(number: Int) -> Bool { number % 2 == 0 }
 fn same_letter(letter: Char) -> Char { letter }
