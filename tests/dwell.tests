@@ -3,11 +3,11 @@ import patterns { Dwell, Network, NotSettled, Recipe, Same }
 import ./helpers/coats { Coat, Color }
 import ./helpers/refusals { panics }
 
-type Lights = Network<Bool, Color>
+fn colors(lights: Network<Bool, Color>) -> Text {
+  lights.ids().map(id => lights.value(id).name).join(" ")
+}
 
-fn colors(lights: Lights) -> Text { lights.ids().map(id => lights.value(id).name).join(" ") }
-
-fn run(edit lights: Lights, rounds: Int) {
+fn run(edit lights: Network<Bool, Color>, rounds: Int) {
   for _ in 0..rounds { lights.step() }
 }
 

@@ -1,10 +1,10 @@
 // A field belongs to the recipes that were built by the same calls, and any other refuses it.
 import patterns { Network, Number, Paint, Recipe, Region }
+import ./helpers/lines { in_a_line, settled }
 import ./helpers/refusals { is_refused }
 
 // Each light's input is its id.
 type Design = Recipe<Int, Int>
-type Coat = Network<Int, Int>
 
 fn is_collar(id: Int) -> Bool { id == 10 }
 fn is_hem(id: Int) -> Bool { id == 15 }
@@ -20,15 +20,9 @@ fn fade(take is_source: fn(Int) -> Bool, cap: Int) -> Fade {
   Fade { recipe, sources, depth, look }
 }
 
-fn settled_coat(take recipe: Design, look: Paint) -> Coat {
-  var coat = Coat.new(recipe, look, blank: -1)
-  for id in 10..=15 {
-    coat.add(id, id)
-    if id > 10 { coat.link(id - 1, id) }
-  }
-
-  _ = coat.settle(99)
-  coat
+fn settled_coat(take recipe: Design, look: Paint) -> Network<Int, Int> {
+  empty = Network.new(recipe, look, blank: -1)
+  settled(in_a_line(empty, [10, 11, 12, 13, 14, 15], first_id: 10), max_rounds: 99)
 }
 
 test "a recipe of other pieces refuses the day's fields" {
@@ -74,5 +68,5 @@ test "a piece refuses a field from another recipe, and so does a new network" {
   var night = Design.new()
   _ = night.solid(7)
   _ = night.distance(night.marked(is_hem), cap: 20)
-  expect is_refused(() => _ = Coat.new(night, day.look, blank: -1))
+  expect is_refused(() => _ = Network.new(night, day.look, blank: -1))
 }

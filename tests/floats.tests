@@ -1,19 +1,13 @@
 // Values that hold floats, for which `==` doesn't say whether anything has changed.
 import patterns { Network, Paint, Recipe, Same }
 import random
+import ./helpers/lines { in_a_line, settled }
 
 const nan = 0.0 / 0.0
 
-// Has a node for each input, numbered from 0, and each linked to the next.
+// A settled line of lights that show floats.
 fn strip(take recipe: Recipe<F64, F64>, look: Paint, inputs: [F64]) -> Network<F64, F64> {
-  var lights = Network.new(recipe, look, blank: -1.0)
-  for id, input in inputs {
-    lights.add(id, input)
-    if id > 0 { lights.link(id - 1, id) }
-  }
-
-  _ = lights.settle(99)
-  lights
+  settled(in_a_line(Network.new(recipe, look, blank: -1.0), inputs), max_rounds: 99)
 }
 
 fn is_lit(input: F64) -> Bool { input > 0.0 }
@@ -46,29 +40,16 @@ test "there's no border between two NaNs, or between two zeros" {
   expect lights.ids().filter(id => lights.is_in(edge, id)) == [2, 3]
 }
 
-// Six lights in a line, with ids 10 to 15, whose inputs are all 0.0.
-fn coat<Value: Owned + Copy + Same>(
-  take recipe: Recipe<F64, Value>,
-  look: Paint,
-  take blank: Value,
-) -> Network<F64, Value> {
-  var lights = Network.new(recipe, look, blank)
-  for id in 10..=15 {
-    lights.add(id, 0.0)
-    if id > 10 { lights.link(id - 1, id) }
-  }
-
-  lights
-}
+const six_zeros = [0.0; 6]
 
 fn expect_solid_to_settle<Value: Owned + Copy + Same>(value: Value) {
   var recipe = Recipe<F64, Value>.new()
   look = recipe.solid(value)
-  var plain = coat(recipe, look, value)
+  var plain = in_a_line(Network.new(recipe, look, value), six_zeros)
   expect plain.settle(1000) == 1
 
   edge = recipe.border(look)
-  var edged = coat(recipe, look, value)
+  var edged = in_a_line(Network.new(recipe, look, value), six_zeros)
   _ = edged.settle(1000)
   expect not edged.ids().any(id => edged.is_in(edge, id))
 }
@@ -82,11 +63,11 @@ test "a deque with a NaN settles, and has no border" { expect_solid_to_settle(De
 test "a node shows the new sign of a zero in a map" {
   var recipe = Recipe<F64, Map<Text, F64>>.new()
   look = recipe.painted(red_channel)
-  var lights = coat(recipe, look, Map())
+  var lights = in_a_line(Network.new(recipe, look, Map()), six_zeros)
   _ = lights.settle(99)
-  lights.set_input(11, -0.0)
+  lights.set_input(1, -0.0)
   lights.step()
-  expect 1.0 / lights.value(11)["red"] == -F64.infinity()
+  expect 1.0 / lights.value(1)["red"] == -F64.infinity()
 }
 
 type Lux = distinct F64
@@ -179,9 +160,8 @@ fn ring<Value: Owned + Copy + Same>(
   var recipe = Recipe<Lamp, Value>.new()
   own = recipe.painted(paint)
   look = recipe.overlay(recipe.copy_nearest(own, recipe.marked(is_source), cap: 2), own)
-  var network = Network.new(recipe, look, blank)
-  for id, lamp in lamps { network.add(id, lamp) }
-  for id in 0..lamps.size { network.link(id, (id + 1) % lamps.size) }
+  var network = in_a_line(Network.new(recipe, look, blank), lamps)
+  network.link(lamps.size - 1, 0)
   (network, look)
 }
 
@@ -223,11 +203,7 @@ fn have_border<Value: Owned + Copy + Same>(a: Value, b: Value) -> Bool {
   var recipe = Recipe<Value, Value>.new()
   look = recipe.painted(own_value)
   edge = recipe.border(look)
-  var lights = Network.new(recipe, look, a)
-  lights.add(0, a)
-  lights.add(1, b)
-  lights.link(0, 1)
-  _ = lights.settle(99)
+  lights = settled(in_a_line(Network.new(recipe, look, a), [a, b]), max_rounds: 99)
   expect lights.is_in(edge, 0) == lights.is_in(edge, 1)
   lights.is_in(edge, 0)
 }

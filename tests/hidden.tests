@@ -3,26 +3,21 @@
 import bytes { Bytes }
 import patterns { Device, Dwell, Network, NotSettled, Recipe, Same }
 import sorted { SortedMap }
+import ./helpers/lines { in_a_line }
 
 const nan = 0.0 / 0.0
 
 fn is_source(id: Int) -> Bool { id <= 1 }
 
 // Lights 0 to 5 in a line, shaded by their depth from 0 and 1.
-fn coat<Value: Owned + Copy + Same>(
+fn shaded_line<Value: Owned + Copy + Same>(
   take paint: fn(Int) -> Value,
   take blank: Value,
   dwell: Dwell,
 ) -> Network<Int, Value> {
   var recipe = Recipe<Int, Value>.new()
   look = recipe.shade(recipe.distance(recipe.marked(is_source), cap: 20), paint)
-  var lights = Network.new(recipe, look, blank, dwell)
-  for id in 0..6 {
-    lights.add(id, id)
-    if id > 0 { lights.link(id - 1, id) }
-  }
-
-  lights
+  in_a_line(Network.new(recipe, look, blank, dwell), [0, 1, 2, 3, 4, 5])
 }
 
 // It's a NaN at a source.
@@ -37,7 +32,7 @@ fn glow_at(depth: Int) -> Glow { Glow { wave: wave(_, phase_at(depth)) } }
 test "an animation with a NaN filled in never settles, and never lasts" {
   blank = Glow { wave: wave(_, 9.0) }
   dwell = each(1, 2)
-  var lights = coat(glow_at, blank, dwell)
+  var lights = shaded_line(glow_at, blank, dwell)
   expect lights.settle(10_000) fails NotSettled { .. }
   expect lights.ids().filter(id => lights.value(id) == blank)
     == if dwell == 1 { [] } else { [0, 1] }
@@ -49,7 +44,7 @@ fn open_glow_at(depth: Int) -> OpenGlow { OpenGlow { wave, phase: phase_at(depth
 
 test "an animation that keeps its phase in a field settles, and shows its NaN" {
   (dwell, rounds) = each((1, 5), (2, 6))
-  var lights = coat(open_glow_at, OpenGlow { wave, phase: 9.0 }, dwell)
+  var lights = shaded_line(open_glow_at, OpenGlow { wave, phase: 9.0 }, dwell)
   expect lights.settle(10_000) == rounds
   expect lights.ids().filter(id => lights.value(id).phase.is_nan()) == [0, 1]
 }
@@ -63,9 +58,7 @@ fn after_change<Value: Owned + Copy + Same>(before: Value, after: Value) -> Outc
   var recipe = Recipe<Value, Value>.new()
   look = recipe.painted(own_value)
   edge = recipe.border(look)
-  var lights = Network.new(recipe, look, before)
-  for id in 0..2 { lights.add(id, before) }
-  lights.link(0, 1)
+  var lights = in_a_line(Network.new(recipe, look, before), [before, before])
   for _ in 0..9 { lights.step() }
   for id in 0..2 { lights.set_input(id, after) }
   for _ in 0..9 { lights.step() }

@@ -1,6 +1,7 @@
 // Functions that differ only in the type that they're used with. Stet gives them one name, so the
 // check of recipes can't tell them apart. README.md gives that limit, and the way round it.
 import patterns { Device, Network, Number, Paint, Recipe }
+import ./helpers/lines { in_a_line, settled }
 import ./helpers/refusals { is_refused }
 
 trait Landmark { is_at(id: Int) -> Bool uses nothing }
@@ -23,29 +24,23 @@ data Band<Place: Landmark> {}
 fn Band.has(id: Int) -> Bool { Place.is_at(id) }
 
 // A light's input is its id.
-data Coat { recipe: Recipe<Int, Int>, depth: Number, look: Paint }
+data Design { recipe: Recipe<Int, Int>, depth: Number, look: Paint }
 
-fn Coat.new(take is_source: fn(Int) -> Bool) -> Coat {
+fn Design.new(take is_source: fn(Int) -> Bool) -> Design {
   var recipe = Recipe<Int, Int>.new()
   depth = recipe.distance(recipe.marked(is_source), cap: 20)
   look = recipe.stripes(depth, width: 2, values: [1, 2])
-  Coat { recipe, depth, look }
+  Design { recipe, depth, look }
 }
 
-// What lights 0 to 5 in a line settle to, for a field that may be another coat's.
-fn Coat.numbers(self, field: Number) -> List<Int?> {
-  var lights = Network.new(@recipe, @look, 0)
-  for id in 0..6 {
-    lights.add(id, id)
-    if id > 0 { lights.link(id - 1, id) }
-  }
-
-  _ = lights.settle(100)
+// What lights 0 to 5 in a line settle to, for a field that may be another design's.
+fn Design.numbers(self, field: Number) -> List<Int?> {
+  lights = settled(in_a_line(Network.new(@recipe, @look, 0), [0, 1, 2, 3, 4, 5]), max_rounds: 100)
   lights.ids().map(id => lights.number(field, id))
 }
 
-// The neighbors of one of this coat's devices, once it has heard one of another's.
-fn Coat.neighbors_after(self, other: Coat) -> List<Int> {
+// The neighbors of one of this design's devices, once it has heard one of another's.
+fn Design.neighbors_after(self, other: Design) -> List<Int> {
   var ours = Device.new(@recipe, @look, 0, id: 1, input: 1, patience: 1)
   var theirs = Device.new(other.recipe, other.look, 0, id: 0, input: 0, patience: 1)
   _ = theirs.tick()
@@ -61,9 +56,9 @@ fn is_on_hem(id: Int) -> Bool { is_on<Hem>(id) }
 // If Stet ever names these differently, this fails, and the limit can go.
 test "recipes that differ only in the type behind a function are taken for one" {
   (collar, hem) = each(
-    (Coat.new(Collar.is_at), Coat.new(Hem.is_at)),
-    (Coat.new(is_on<Collar>), Coat.new(is_on<Hem>)),
-    (Coat.new(Band<Collar>.has), Coat.new(Band<Hem>.has)),
+    (Design.new(Collar.is_at), Design.new(Hem.is_at)),
+    (Design.new(is_on<Collar>), Design.new(is_on<Hem>)),
+    (Design.new(Band<Collar>.has), Design.new(Band<Hem>.has)),
   )
 
   expect hem.numbers(collar.depth) == [5, 4, 3, 2, 1, 0]
@@ -71,8 +66,10 @@ test "recipes that differ only in the type behind a function are taken for one" 
 }
 
 test "they refuse each other's fields and packets once each has a plain function of its own" {
-  (collar, hem) =
-    each((Coat.new(is_collar), Coat.new(is_hem)), (Coat.new(is_on_collar), Coat.new(is_on_hem)))
+  (collar, hem) = each(
+    (Design.new(is_collar), Design.new(is_hem)),
+    (Design.new(is_on_collar), Design.new(is_on_hem)),
+  )
 
   for (ours, theirs) in [(collar, hem), (hem, collar)] {
     expect is_refused(() => _ = ours.numbers(theirs.depth))
@@ -82,9 +79,9 @@ test "they refuse each other's fields and packets once each has a plain function
 
 test "recipes that use the same type's function share their fields and packets" {
   (ours, theirs) = each(
-    (Coat.new(Collar.is_at), Coat.new(Collar.is_at)),
-    (Coat.new(is_on<Collar>), Coat.new(is_on<Collar>)),
-    (Coat.new(is_collar), Coat.new(is_collar)),
+    (Design.new(Collar.is_at), Design.new(Collar.is_at)),
+    (Design.new(is_on<Collar>), Design.new(is_on<Collar>)),
+    (Design.new(is_collar), Design.new(is_collar)),
   )
 
   expect ours.numbers(theirs.depth) == [0, 1, 2, 3, 4, 5]

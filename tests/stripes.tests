@@ -1,10 +1,8 @@
 // Which dwell hides the stripes that pass over a light after a cut. Each color is a letter, and the
 // blank is a dot.
-import patterns { Count, Dwell, Hops, Network, Recipe }
+import patterns { Count, Dwell, Hops }
 import random
-
-// A light's input is whether it's a source.
-type Lights = Network<Bool, Char>
+import ./helpers/letters { Letters, Lights, is_letter, settled_line }
 
 // Stripes on the distance from the sources.
 data Stripes { colors: Text, width: Count, cap: Hops }
@@ -12,21 +10,13 @@ data Stripes { colors: Text, width: Count, cap: Hops }
 // The round in which a light changed, and what it then showed.
 type Change = (Int, Char)
 
-fn is_source(input: Bool) -> Bool { input }
-
 // Lights in a line, numbered from 0, that have settled.
 fn Stripes.strip(self, length: Size, dwell: Dwell, sources: [Int] = [0]) -> Lights {
-  var recipe = Recipe<Bool, Char>.new()
-  depth = recipe.distance(recipe.marked(is_source), @cap)
+  var recipe = Letters.new()
+  depth = recipe.distance(recipe.marked(is_letter(_, 'S')), @cap)
   look = recipe.stripes(depth, @width, @colors.char_list())
-  var lights = Network.new(recipe, look, '.', dwell)
-  for id in 0..length {
-    lights.add(id, sources.has(id))
-    if id > 0 { lights.link(id - 1, id) }
-  }
-
-  _ = lights.settle(1000)
-  lights
+  letters = List.filled_by(length, id => if sources.has(id) { "S" } else { "." }).join("")
+  settled_line(recipe, look, letters, dwell)
 }
 
 // Cuts some links, `gap` rounds apart, and returns each light's changes until they all settle.

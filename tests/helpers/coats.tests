@@ -1,6 +1,7 @@
 // The coat that the tests of devices and dwells use. It has stripes by depth from the collar.
 import bytes { Anywhere, Bytes }
 import patterns { Device, Dwell, Hops, Network, Number, Paint, Patience, Recipe, Region, Same }
+import ./lines { in_a_line }
 
 pub type Color = dark | red | gold
 
@@ -23,13 +24,8 @@ pub fn Coat.new(cap: Hops = 20) -> Coat {
 
 // Nodes 10 to 15 in a line, of which 10 is the collar.
 pub fn Coat.network(self, dwell: Dwell) -> Network<Bool, Color> {
-  var lights = Network.new(@recipe, @look, :dark, dwell)
-  for id in 10..=15 {
-    lights.add(id, id == 10)
-    if id > 10 { lights.link(id - 1, id) }
-  }
-
-  lights
+  inputs = List.filled_by(6, at => at == 0)
+  in_a_line(Network.new(@recipe, @look, :dark, dwell), inputs, first_id: 10)
 }
 
 pub fn Coat.light(

@@ -1,5 +1,6 @@
 // Small networks for the examples in the other tests. Each node's input is a letter.
-import patterns { Network, Number, Paint, Recipe, Region }
+import patterns { Dwell, Network, Number, Paint, Recipe, Region }
+import ./lines { in_a_line, settled }
 
 pub type Letters = Recipe<Char, Char>
 pub type Lights = Network<Char, Char>
@@ -8,20 +9,12 @@ pub fn is_letter(input: Char, letter: Char) -> Bool { input == letter }
 
 // Has a node for each letter, numbered from 0, and each linked to the next. A blank node shows a
 // dot.
-pub fn line(take recipe: Letters, look: Paint, letters: Str) -> Lights {
-  var lights = Lights.new(recipe, look, '.')
-  for id, letter in letters.char_list() {
-    lights.add(id, letter)
-    if id > 0 { lights.link(id - 1, id) }
-  }
-
-  lights
+pub fn line(take recipe: Letters, look: Paint, letters: Str, dwell: Dwell = 1) -> Lights {
+  in_a_line(Lights.new(recipe, look, '.', dwell), letters.char_list())
 }
 
-pub fn settled_line(take recipe: Letters, look: Paint, letters: Str) -> Lights {
-  var lights = line(recipe, look, letters)
-  _ = lights.settle(1000)
-  lights
+pub fn settled_line(take recipe: Letters, look: Paint, letters: Str, dwell: Dwell = 1) -> Lights {
+  settled(line(recipe, look, letters, dwell), max_rounds: 1000)
 }
 
 // Has a node for each letter that isn't a space, linked to those beside, above and below it. A
