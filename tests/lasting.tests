@@ -3,8 +3,8 @@
 import patterns { NotSettled }
 import random
 import ./helpers/plans { Settings, Spacing, some_plans }
-import ./helpers/swarms { Tiled, device_for, readings }
-import ./helpers/trials { Event, Trial, blank, busy_trial, random_event, random_tile }
+import ./helpers/swarms { Swarm, readings }
+import ./helpers/trials { Event, Trial, blank, busy_trial, random_event, random_line }
 
 data Memory { values: List<Int> = [], shown: Int = blank }
 
@@ -13,58 +13,40 @@ fn Memory.add(edit self, value: Int, dwell: Spacing) {
   if @values.last_items(dwell).count(had => had == value) == dwell { @shown = value }
 }
 
+// A network with no dwell, and a network and some devices that have one.
 data Triplets {
   dwell: Spacing,
   prompt: Trial,
   delayed: Trial,
-  devices: Map<Int, Tiled> = Map(),
+  swarm: Swarm,
   memories: Map<Int, Memory> = Map(),
 }
 
-fn Triplets.apply(edit self, event: Event) {
+fn Triplets.apply(edit self, event: Event, edit rng: random.Rng) {
   earlier = copy @delayed
   had_news = not @prompt.wall.is_settled()
   @prompt.apply(event)
   @delayed.apply(event)
+  has_changed = @swarm.follow(@prompt, event, edit rng)
   match event {
-    :put(id, tile) => if @devices.has(id) {
-      @devices[id].set_input(tile)
-    } else {
-      @devices[id] = device_for(@prompt, id, patience: 1, @dwell)
-      @memories[id] = Memory {}
-    }
-    :remove(id) => {
-      @devices.swap_remove(id)
-      @memories.swap_remove(id)
-    }
+    :put(id, _) => if not @memories.has(id) { @memories[id] = Memory {} }
+    :remove(id) => @memories.swap_remove(id)
     :link(_, _) | :unlink(_, _) => {}
     :round => {
       for id, edit memory in @memories { memory.add(@prompt.wall.value(id), @dwell) }
       shows_more = @memories.any((id, memory) => memory.shown != earlier.wall.value(id))
-      expect @tick_all() == (had_news or shows_more)
+      expect has_changed == (had_news or shows_more)
     }
   }
 
   @expect_memories()
 }
 
-// Returns whether any tick reported a change.
-fn Triplets.tick_all(edit self) -> Bool {
-  packets = Map.of_pairs(@devices.map((id, device) => (id, device.packet())))
-  var has_changed = false
-  for id, edit device in @devices {
-    for sender in @prompt.wall.neighbors(id) { device.hear(packets[sender]) }
-    if device.tick() { has_changed = true }
-  }
-
-  has_changed
-}
-
 fn Triplets.expect_memories(self) {
   for id, memory in @memories {
     var expected = @prompt.readings(id)
     expected[@prompt.look] = if memory.shown == blank { none } else { memory.shown }
-    expect @delayed.readings(id) == expected and readings(@prompt, @devices[id]) == expected
+    expect @delayed.readings(id) == expected and readings(@prompt, @swarm.devices[id]) == expected
   }
 
   waiting = @prompt.wall.ids().filter(id => @memories[id].shown != @prompt.wall.value(id))
@@ -89,15 +71,16 @@ test "lights take just the values that last, and nothing else is delayed" (
 ) {
   var rng = random.new(seed)
   plan = rng.choice(some_plans(settings, edit rng)) else panic("there are no plans")
-  var all = Triplets { dwell, prompt: Trial.new(plan), delayed: Trial.new(plan, dwell) }
-  for id in -2..22 { all.apply(:put(id, random_tile(edit rng))) }
-  for id in -2..21 { all.apply(:link(id, id + 1)) }
+  (prompt, delayed) = (Trial.new(plan), Trial.new(plan, dwell))
+  var all = Triplets { dwell, prompt, delayed, swarm: Swarm { dwell } }
+  for event in random_line(edit rng) { all.apply(event, edit rng) }
   for _ in 0..80 {
-    all.apply(if rng.below(3) == 0 { :round } else { random_event(edit rng) })
+    event: Event = if rng.below(3) == 0 { :round } else { random_event(edit rng) }
+    all.apply(event, edit rng)
   }
 
-  while not all.delayed.wall.is_settled() { all.apply(:round) }
-  all.apply(:round)
+  while not all.delayed.wall.is_settled() { all.apply(:round, edit rng) }
+  all.apply(:round, edit rng)
   all.delayed.expect_model()
 }
 

@@ -1,41 +1,17 @@
 // Devices with a patience of 1 that run in step match a network, round for round.
 import random
 import ./helpers/plans { Plan, Settings, some_plans }
-import ./helpers/swarms { Tiled, device_for, readings }
-import ./helpers/trials { Event, Trial, random_event, random_tile }
+import ./helpers/swarms { Swarm, readings }
+import ./helpers/trials { Event, Trial, random_event, random_line, random_tile }
 
-data Twins { trial: Trial, devices: Map<Int, Tiled> = Map() }
+data Twins { trial: Trial, swarm: Swarm = Swarm {} }
 
 fn Twins.apply(edit self, event: Event, edit rng: random.Rng) {
   was_settled = @trial.wall.is_settled()
   @trial.apply(event)
-  match event {
-    :put(id, tile) => if @devices.has(id) {
-      @devices[id].set_input(tile)
-    } else {
-      @devices[id] = device_for(@trial, id, patience: 1)
-    }
-    :remove(id) => @devices.swap_remove(id)
-    :link(_, _) | :unlink(_, _) => {}
-    :round => expect @step(edit rng) == not was_settled
-  }
-
-  for id, device in @devices { expect readings(@trial, device) == @trial.readings(id) }
-}
-
-// Returns whether any tick reported a change.
-fn Twins.step(edit self, edit rng: random.Rng) -> Bool {
-  packets = Map.of_pairs(@devices.map((id, device) => (id, device.packet())))
-  var has_changed = false
-  for id, edit device in @devices {
-    var senders = @trial.wall.neighbors(id)
-    rng.shuffle(edit senders)
-    for sender in senders { device.hear(packets[sender]) }
-    expect device.neighbors() == @trial.wall.neighbors(id)
-    if device.tick() { has_changed = true }
-  }
-
-  has_changed
+  has_changed = @swarm.follow(@trial, event, edit rng)
+  if event is :round { expect has_changed == not was_settled }
+  for id, device in @swarm.devices { expect readings(@trial, device) == @trial.readings(id) }
 }
 
 // A user can read only the paint that's shown, so each paint of a plan has its turn.
@@ -53,8 +29,7 @@ test "devices in step match a network in every field, through any changes" (
   var rng = random.new(seed)
   for plan in some_plans(settings, edit rng) {
     var twins = twins_showing_any_paint(plan, edit rng)
-    for id in -2..22 { twins.apply(:put(id, random_tile(edit rng)), edit rng) }
-    for id in -2..21 { twins.apply(:link(id, id + 1), edit rng) }
+    for event in random_line(edit rng) { twins.apply(event, edit rng) }
     for _ in 0..60 {
       event = random_event(edit rng)
       twins.apply(event, edit rng)

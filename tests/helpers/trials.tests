@@ -143,11 +143,18 @@ pub fn random_event(edit rng: random.Rng) -> Event {
   }
 }
 
+// The events that put 24 random tiles in a line.
+pub fn random_line(edit rng: random.Rng) -> List<Event> {
+  var events = List<Event>()
+  for id in -2..22 { events.push(:put(id, random_tile(edit rng))) }
+  for id in -2..21 { events.push(:link(id, id + 1)) }
+  events
+}
+
 // A network that is partway through settling.
 pub fn busy_trial(take plan: Plan, edit rng: random.Rng, dwell: Dwell = 1) -> Trial {
   var trial = Trial.new(plan, dwell)
-  for id in -2..22 { trial.apply(:put(id, random_tile(edit rng))) }
-  for id in -2..21 { trial.apply(:link(id, id + 1)) }
+  for event in random_line(edit rng) { trial.apply(event) }
   for _ in 0..30 { trial.apply(random_event(edit rng)) }
   trial
 }
