@@ -7,6 +7,7 @@ import ./helpers/plans {
   mixed, random_plan, shade_of,
 }
 import ./helpers/refusals { is_refused }
+import ./helpers/values { nan }
 
 // Has two regions, two numbers and two paints, for another call to build on.
 const base: Plan = [:starts, :ends, :measured, :own_id, :painted, :solid(0)]
@@ -209,7 +210,6 @@ test "every piece that takes a function goes by its name" {
 fn scaled(number: Int, factor: F64 = 1.0) -> F64 { F64(number) * factor }
 
 test "a recipe that's built again shares its fields, whatever values and arguments it holds" {
-  nan = 0.0 / 0.0
   var ours = Recipe<Tile, F64>.new(), theirs = Recipe<Tile, F64>.new()
   _ = ours.solid(nan)
   _ = ours.stripes(ours.own_id(), 2, [nan])

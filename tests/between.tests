@@ -1,5 +1,5 @@
 import patterns { Count, Hops }
-import ./helpers/letters as shapes {
+import ./helpers/letters {
   Letters, Lights, grid, grid_picture, is_letter, numbers, picture, settled_line,
 }
 

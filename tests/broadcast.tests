@@ -1,15 +1,13 @@
 import patterns { Hops }
-import ./helpers/letters as shapes {
-  Letters, Lights, is_letter, members, numbers, picture, settled_line,
-}
+import ./helpers/letters { Letters, Lights, is_letter, members, numbers, picture, settled_line }
+import ./helpers/values { own_value }
 
 fn is_capital(letter: Char) -> Bool { letter is 'A'..='Z' }
-fn same_letter(letter: Char) -> Char { letter }
 
 // Each node shows the nearest capital letter.
 fn copying(letters: Str, cap: Hops) -> Lights {
   var recipe = Letters.new()
-  look = recipe.copy_nearest(recipe.painted(same_letter), recipe.marked(is_capital), cap)
+  look = recipe.copy_nearest(recipe.painted(own_value), recipe.marked(is_capital), cap)
   settled_line(recipe, look, letters)
 }
 

@@ -2,18 +2,17 @@
 import bytes { Anywhere, Bytes }
 import patterns { Device, Recipe, Same }
 import ./helpers/coats { step }
-
-const nan = 0.0 / 0.0
+import ./helpers/values { nan }
 
 data Lamp<Value> { is_collar: Bool, value: Value }
 
 fn is_collar<Value>(lamp: Lamp<Value>) -> Bool { lamp.is_collar }
-fn own_value<Value: Copy>(lamp: Lamp<Value>) -> Value { lamp.value }
+fn value_of<Value: Copy>(lamp: Lamp<Value>) -> Value { lamp.value }
 
 // Runs devices 10 to 15 until they rest, and returns what 15 shows. Only 10 paints `sent`.
 fn carried<Value: Owned + Copy + Same + Bytes<Anywhere>>(sent: Value, other: Value) -> Value {
   var recipe = Recipe<Lamp<Value>, Value>.new()
-  look = recipe.copy_nearest(recipe.painted(own_value), recipe.marked(is_collar), cap: 20)
+  look = recipe.copy_nearest(recipe.painted(value_of), recipe.marked(is_collar), cap: 20)
   var line = List.filled_by(6, at => {
     lamp = Lamp { is_collar: at == 0, value: if at == 0 { sent } else { other } }
     Device.new(recipe, look, other, 10 + at, lamp, patience: 1)
@@ -67,7 +66,7 @@ test "a large value arrives" {
 
 test "the order of hearing doesn't decide between an old value and a new one" {
   var recipe = Recipe<Lamp<Int>, Int>.new()
-  look = recipe.copy_nearest(recipe.painted(own_value), recipe.marked(is_collar), cap: 20)
+  look = recipe.copy_nearest(recipe.painted(value_of), recipe.marked(is_collar), cap: 20)
   plain = Lamp { is_collar: false, value: 0 }
 
   // Devices 1 and 2 are both beside the collar, and heard it at different times.

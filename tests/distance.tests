@@ -1,6 +1,6 @@
 import patterns { Hops, NotSettled, Number }
 import ./helpers/refusals { error_text }
-import ./helpers/letters as shapes { Letters, Lights, is_letter, line, numbers }
+import ./helpers/letters { Letters, Lights, is_letter, line, numbers }
 
 // A line of nodes that measure their distance from an S.
 fn measuring(letters: Str, cap: Hops) -> (Lights, Number) {

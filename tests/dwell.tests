@@ -1,6 +1,7 @@
 // A network's lights show a new value only once it has lasted.
-import patterns { Dwell, Network, NotSettled, Recipe, Same }
+import patterns { Dwell, Network, NotSettled }
 import ./helpers/coats { Coat, Color }
+import ./helpers/looks { shown }
 import ./helpers/refusals { panics }
 
 fn colors(lights: Network<Bool, Color>) -> Text {
@@ -44,22 +45,6 @@ test "a cut coat keeps its stripes until it goes dark" {
   }
 }
 
-fn has_look<Value: Owned + Copy>(input: Value?) -> Bool { input is not none }
-fn look_of<Value: Owned + Copy>(input: Value?, blank: Value) -> Value { input else blank }
-
-// What one light shows after each round, if its input is set to its look before each.
-fn shown<Value: Owned + Copy + Same>(looks: [Value?], blank: Value, dwell: Dwell) -> List<Value> {
-  var recipe = Recipe<Value?, Value>.new()
-  look = recipe.only_in(recipe.painted(look_of(_, blank)), recipe.marked(has_look))
-  var light = Network.new(recipe, look, blank, dwell)
-  light.add(0, none)
-  looks.map(input => {
-    light.set_input(0, input)
-    light.step()
-    light.value(0)
-  })
-}
-
 // Takes and returns words. A dash is a look of none, and the blank is dark.
 fn words_shown(looks: Str, dwell: Dwell) -> Text {
   inputs: List<Text?> = looks.words().map(word => if word == "-" { none } else { "{word}" })
@@ -76,13 +61,6 @@ test "a value that's interrupted starts its count again" {
 
 test "no look is the same as a look of the blank" {
   expect words_shown("red red red - dark -", 3) == "dark dark red red red dark"
-}
-
-const nan = 0.0 / 0.0
-
-test "a NaN lasts, and a zero that changes its sign doesn't" {
-  expect shown<F64>([nan, nan, 0.0, -0.0, 0.0, 0.0], 1.0, 2).map(level => level.bits())
-    == [1.0, nan, nan, nan, nan, 0.0].map(level => level.bits())
 }
 
 test "a light that's removed and added again waits like a new one" {
@@ -172,15 +150,4 @@ test "a network with a dwell below 1 panics" {
   coat = Coat.new()
   dwell = each(1, 0, -1)
   expect panics(() => { _ = Network.new(coat.recipe, coat.look, :dark, dwell) }) == (dwell < 1)
-}
-
-// Its field is private, so it's compared by `==`.
-type Sealed { level: F64 }
-
-test "a value that isn't the same as itself never lasts, but having no look does" {
-  (lit, odd) = (Sealed { level: 1.0 }, Sealed { level: nan })
-  expect shown<Sealed>([odd, odd, odd], lit, 1).all(value => value.level.is_nan())
-  expect shown<Sealed>([odd, odd, odd], lit, 2) == [lit, lit, lit]
-  expect shown<Sealed>([lit, lit, none, none], odd, 2).map(value => value.level.is_nan())
-    == [true, false, false, true]
 }

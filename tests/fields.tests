@@ -2,13 +2,13 @@
 import patterns { Network, Number, Paint, Recipe, Region }
 import ./helpers/lines { in_a_line, settled }
 import ./helpers/refusals { is_refused }
+import ./helpers/values { own_value }
 
 // Each light's input is its id.
 type Design = Recipe<Int, Int>
 
 fn is_collar(id: Int) -> Bool { id == 10 }
 fn is_hem(id: Int) -> Bool { id == 15 }
-fn same(number: Int) -> Int { number }
 
 data Fade { recipe: Design, sources: Region, depth: Number, look: Paint }
 
@@ -16,7 +16,7 @@ fn fade(take is_source: fn(Int) -> Bool, cap: Int) -> Fade {
   var recipe = Design.new()
   sources = recipe.marked(is_source)
   depth = recipe.distance(sources, cap)
-  look = recipe.shade(depth, same)
+  look = recipe.shade(depth, own_value)
   Fade { recipe, sources, depth, look }
 }
 
@@ -29,7 +29,7 @@ test "a recipe of other pieces refuses the day's fields" {
   day = fade(is_collar, 20)
   var night = Design.new()
   _ = night.everywhere()
-  look = night.shade(night.own_id(), same)
+  look = night.shade(night.own_id(), own_value)
   coat = settled_coat(night, look)
   expect is_refused(() => _ = coat.number(day.depth, 10))
   expect is_refused(() => _ = coat.is_in(day.sources, 10))

@@ -2,8 +2,8 @@
 import patterns { Network, Paint, Recipe, Same }
 import random
 import ./helpers/lines { in_a_line, settled }
-
-const nan = 0.0 / 0.0
+import ./helpers/looks { shown }
+import ./helpers/values { nan, own_value }
 
 // A settled line of lights that show floats.
 fn strip(take recipe: Recipe<F64, F64>, look: Paint, inputs: [F64]) -> Network<F64, F64> {
@@ -11,7 +11,6 @@ fn strip(take recipe: Recipe<F64, F64>, look: Paint, inputs: [F64]) -> Network<F
 }
 
 fn is_lit(input: F64) -> Bool { input > 0.0 }
-fn own_level(input: F64) -> F64 { input }
 fn ripple(hops: Int) -> F64 { F64(hops).sin() / F64(hops) }
 
 test "a ripple settles, though its formula gives a NaN under the collar" {
@@ -25,7 +24,7 @@ test "a ripple settles, though its formula gives a NaN under the collar" {
 
 test "a node shows the new sign of a zero" {
   var recipe = Recipe<F64, F64>.new()
-  look = recipe.painted(own_level)
+  look = recipe.painted(own_value)
   var lights = strip(recipe, look, [0.0])
   lights.set_input(0, -0.0)
   _ = lights.settle(99)
@@ -34,7 +33,7 @@ test "a node shows the new sign of a zero" {
 
 test "there's no border between two NaNs, or between two zeros" {
   var recipe = Recipe<F64, F64>.new()
-  look = recipe.painted(own_level)
+  look = recipe.painted(own_value)
   edge = recipe.border(look)
   lights = strip(recipe, look, [nan, nan, nan, 0.0, -0.0, 0.0])
   expect lights.ids().filter(id => lights.is_in(edge, id)) == [2, 3]
@@ -196,8 +195,6 @@ test "values with floats spread and settle just as their spellings do" (seed: u3
   }
 }
 
-fn own_value<Value: Copy>(value: Value) -> Value { value }
-
 // Whether two neighbors that show these values have a border between them.
 fn have_border<Value: Owned + Copy + Same>(a: Value, b: Value) -> Bool {
   var recipe = Recipe<Value, Value>.new()
@@ -242,4 +239,9 @@ test "a value that hides its parts is compared by its own ==" {
   expect lights.settle(99) == 1
   lights.set_input(0, Lamp { ..dark, is_source: true })
   expect lights.settle(99) == 2 and lights.value(2).levels.has(1)
+}
+
+test "a NaN lasts, and a zero that changes its sign doesn't" {
+  expect shown<F64>([nan, nan, 0.0, -0.0, 0.0, 0.0], 1.0, 2).map(level => level.bits())
+    == [1.0, nan, nan, nan, nan, 0.0].map(level => level.bits())
 }

@@ -9,6 +9,7 @@ import random
 import ./helpers/plans { Plan, Settings, some_plans }
 import ./helpers/swarms { Tiled, device_for, readings }
 import ./helpers/trials { Trial, busy_trial }
+import ./helpers/values { own_value }
 
 const extremes: List<u64> = [0, 1, 2, 3, 127, 1 << 56, (1 << 56) + 1, 1 << 63, u64.max_value()]
 
@@ -119,11 +120,9 @@ test "forged hops overflow nothing, even with the largest caps" (seed: u32) {
 data Empty is Bytes {}
 data Show is Bytes { title: Text, steps: List<Empty>, levels: Map<Text, List<F64>>, tags: Set<u8> }
 
-fn own_show(show: Show) -> Show { show }
-
 test "a forged value crashes nothing" (show: Show, seed: u32) {
   var recipe = Recipe<Show, Show>.new()
-  own = recipe.painted(own_show)
+  own = recipe.painted(own_value)
   look = recipe.copy_nearest(own, recipe.leaders(recipe.everywhere(), 2), cap: 2)
   _ = recipe.border(own)
   var sender = Device.new(recipe, look, show, 0, show, patience: 1)

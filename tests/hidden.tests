@@ -4,8 +4,8 @@ import bytes { Bytes }
 import patterns { Device, Dwell, Network, NotSettled, Recipe, Same }
 import sorted { SortedMap }
 import ./helpers/lines { in_a_line }
-
-const nan = 0.0 / 0.0
+import ./helpers/looks { shown }
+import ./helpers/values { nan, own_value }
 
 fn is_source(id: Int) -> Bool { id <= 1 }
 
@@ -48,8 +48,6 @@ test "an animation that keeps its phase in a field settles, and shows its NaN" {
   expect lights.settle(10_000) == rounds
   expect lights.ids().filter(id => lights.value(id).phase.is_nan()) == [0, 1]
 }
-
-fn own_value<Value: Copy>(value: Value) -> Value { value }
 
 // What comes of two linked lights that are both given a value, and then both given another.
 data Outcome<Value: Owned> { settles: Bool, has_border: Bool, shown: Value }
@@ -148,4 +146,12 @@ test "a device with a NaN that can't be seen reports a change at every tick" {
 test "a change beside a NaN that's filled in is still shown" {
   glow = after_change(Glow { wave: looping(_, [nan, 1.0]) }, Glow { wave: looping(_, [nan, 2.0]) })
   expect glow.shown.wave(1) == 2.0
+}
+
+test "a value that isn't the same as itself never lasts, but having no look does" {
+  (lit, odd) = (Sealed { level: 1.0 }, Sealed { level: nan })
+  expect shown<Sealed>([odd, odd, odd], lit, 1).all(value => value.level.is_nan())
+  expect shown<Sealed>([odd, odd, odd], lit, 2) == [lit, lit, lit]
+  expect shown<Sealed>([lit, lit, none, none], odd, 2).map(value => value.level.is_nan())
+    == [true, false, false, true]
 }

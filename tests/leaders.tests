@@ -1,5 +1,5 @@
 import patterns { Count }
-import ./helpers/letters as shapes { Letters, Lights, is_letter, line, picture }
+import ./helpers/letters { Letters, Lights, is_letter, line, picture }
 
 // Shows an L at each leader, on a line whose candidates are marked c.
 fn electing(letters: Str, spacing: Count, seed: Int = 0) -> Lights {

@@ -1,11 +1,9 @@
 import patterns { Network, Recipe }
-import sim
-import tasks
-import ./helpers/refusals { panics }
+import ./helpers/refusals { is_refused, panics }
 import ./helpers/letters { Letters, Lights, is_letter, line, numbers, picture, settled_line }
+import ./helpers/values { own_value }
 
 fn offset_from_m(letter: Char) -> Int { Int(letter) - Int('m') }
-fn same_letter(letter: Char) -> Char { letter }
 fn later_letter(letter: Char, steps: Int) -> Char { Char(u8(Int(letter) + steps)) }
 fn minus(a: Int, b: Int) -> Int { a - b }
 
@@ -30,7 +28,7 @@ test "stripes keep their width through negative numbers" {
 
 test "a node is blank until its first round" {
   var recipe = Letters.new()
-  look = recipe.painted(same_letter)
+  look = recipe.painted(own_value)
   var lights = line(recipe, look, "abc")
   expect picture(lights) == "..."
   lights.step()
@@ -74,15 +72,13 @@ test "a field that was added after the network was made is a mistake" {
   look = recipe.solid('o')
   lights = line(recipe, look, "x")
   late = recipe.own_id()
-  sim.allow_panics(2)
-  expect tasks.isolated(() => lights.number(late, 0)) fails tasks.StopReport { .. }
-  expect tasks.isolated(() => lights.progress().is_settled(late)) fails tasks.StopReport { .. }
+  expect is_refused(() => _ = lights.number(late, 0))
+  expect is_refused(() => _ = lights.progress().is_settled(late))
 }
 
 test "a cap, width, spacing or count that makes no sense is a mistake, and so are no stripes" {
   mistake = each(0..5)
-  sim.allow_panics(1)
-  expect tasks.isolated(() => misuse(mistake, 0)) fails tasks.StopReport { .. }
+  expect panics(() => misuse(mistake, 0))
   misuse(mistake, 1)
 }
 

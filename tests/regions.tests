@@ -1,7 +1,6 @@
 import ./helpers/letters { Letters, is_letter, members, picture, settled_line }
-
-fn is_even(number: Int) -> Bool { number % 2 == 0 }
-fn same_letter(letter: Char) -> Char { letter }
+import ./helpers/plans { is_even }
+import ./helpers/values { own_value }
 
 test "regions overlap, join and invert" {
   var recipe = Letters.new()
@@ -36,7 +35,7 @@ test "a lower layer shows where the upper one has nothing" {
 
 test "a region's border is inside it, and a border between values has two sides" {
   var recipe = Letters.new()
-  look = recipe.painted(same_letter)
+  look = recipe.painted(own_value)
   edge = recipe.border(recipe.marked(is_letter(_, 'b')))
   seams = recipe.border(look)
   lights = settled_line(recipe, look, "aabbbcc")

@@ -1,8 +1,7 @@
 // A change anywhere in a user's value is shown, however large the value and however small the
 // change.
 import patterns { Device, Network, Recipe, Same }
-
-fn own_value<Value: Copy>(value: Value) -> Value { value }
+import ./helpers/values { own_value }
 
 // Changes a settled light from one value to another, and back.
 fn expect_shown<Value: Owned + Copy + Same>(before: Value, after: Value) {

@@ -1,4 +1,4 @@
-// Tells whether a call refused its field, or another argument.
+// Tells how a call was refused: for its field, by any panic, or with an error.
 import runtime
 import sim
 import tasks
