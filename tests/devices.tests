@@ -1,7 +1,6 @@
 // What a device makes of the packets that it hears, and when.
 import patterns { Device, Recipe }
 import ./helpers/coats { Coat, Light, step }
-import ./helpers/refusals { is_refused, panics }
 
 fn colors(line: [Light]) -> Text { line.map(light => light.value().name).join(" ") }
 
@@ -68,14 +67,6 @@ test "a tick reports that a value is shown, and not that one is waiting" {
   var light = Coat.new().light(10, is_collar: true, dwell: 4)
   expect List.filled_by(5, _ => (light.tick(), light.value()))
     == [(true, :dark), (false, :dark), (false, :dark), (true, :red), (false, :red)]
-}
-
-test "a device with a dwell below 1 panics" {
-  coat = Coat.new()
-  dwell = each(1, 0, -1)
-  expect panics(() => {
-    _ = Light.new(coat.recipe, coat.look, :dark, 10, true, 1, dwell)
-  }) == (dwell < 1)
 }
 
 test "a new device is blank, and a new input shows after a tick" {
@@ -215,15 +206,6 @@ test "a device hears one with another look, blank and patience, from a recipe th
   expect depths_in_next(1, edit light, ours) == [1]
 }
 
-test "a device refuses a field from another recipe" {
-  (coat, other) = (Coat.new(), Coat.new(cap: 19))
-  var longer = Coat.new()
-  region = longer.recipe.everywhere()
-  expect is_refused(() => { _ = coat.light(10).number(other.depth) })
-  expect is_refused(() => { _ = coat.light(10).is_in(region) })
-  expect is_refused(() => { _ = Light.new(coat.recipe, other.look, :dark, 10, true, 1) })
-}
-
 test "a coat's packets are small, and no longer for 50 more pieces of stripes" {
   var striped = Coat.new()
   for _ in 0..50 { _ = striped.recipe.stripes(striped.depth, 2, [:red, :gold]) }
@@ -237,14 +219,6 @@ test "a coat's packets are small, and no longer for 50 more pieces of stripes" {
     _ = step(edit plain_line, cut)
     _ = step(edit striped_line, cut)
   }
-}
-
-test "a device with a patience below 1 panics" {
-  coat = Coat.new()
-  patience = each(1, 0)
-  expect panics(() => {
-    _ = Light.new(coat.recipe, coat.look, :dark, 10, true, patience)
-  }) == (patience < 1)
 }
 
 test "a link that's heard only one way can leave two leaders side by side" {

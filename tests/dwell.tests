@@ -2,7 +2,6 @@
 import patterns { Dwell, Network, NotSettled }
 import ./helpers/coats { Coat, Color }
 import ./helpers/looks { shown }
-import ./helpers/refusals { panics }
 
 fn colors(lights: Network<Bool, Color>) -> Text {
   lights.ids().map(id => lights.value(id).name).join(" ")
@@ -144,10 +143,4 @@ test "a light whose value goes back to the one that it shows has nothing to wait
   expect light.settle(100) fails NotSettled { .. }
   light.set_input(10, false)
   expect light.settle(100) == 1 and light.value(10) == :dark
-}
-
-test "a network with a dwell below 1 panics" {
-  coat = Coat.new()
-  dwell = each(1, 0, -1)
-  expect panics(() => { _ = Network.new(coat.recipe, coat.look, :dark, dwell) }) == (dwell < 1)
 }

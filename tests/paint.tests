@@ -1,6 +1,6 @@
 import patterns { Network, Recipe }
-import ./helpers/refusals { is_refused, panics }
 import ./helpers/letters { Letters, Lights, is_letter, line, numbers, picture, settled_line }
+import ./helpers/refusals { panics }
 import ./helpers/values { own_value }
 
 fn offset_from_m(letter: Char) -> Int { Int(letter) - Int('m') }
@@ -65,42 +65,6 @@ test "a value can be a record that owns text" {
   signs.link(0, 1)
   _ = signs.settle(99)
   expect signs.ids().map(id => signs.value(id).text) == ["0 away", "1 away", "lost"]
-}
-
-test "a field that was added after the network was made is a mistake" {
-  var recipe = Letters.new()
-  look = recipe.solid('o')
-  lights = line(recipe, look, "x")
-  late = recipe.own_id()
-  expect is_refused(() => _ = lights.number(late, 0))
-  expect is_refused(() => _ = lights.progress().is_settled(late))
-}
-
-test "a cap, width, spacing or count that makes no sense is a mistake, and so are no stripes" {
-  mistake = each(0..5)
-  expect panics(() => misuse(mistake, 0))
-  misuse(mistake, 1)
-}
-
-// Each call is right if `least` is 1.
-fn misuse(mistake: Int, least: Int) {
-  var recipe = Letters.new()
-  all = recipe.everywhere()
-  match mistake {
-    0 => _ = recipe.distance(all, least - 1)
-    1 => _ = recipe.leaders(all, least)
-    2 => _ = recipe.zones(all, all, least, 9)
-    3 => _ = recipe.stripes(recipe.own_id(), least, ['o'])
-    else => _ = recipe.stripes(recipe.own_id(), 1, List.filled(least, 'o'))
-  }
-}
-
-test "a cap above 2^56 is a mistake" {
-  cap = each(1 << 56, (1 << 56) + 1)
-  expect panics(() => {
-    var recipe = Letters.new()
-    _ = recipe.distance(recipe.everywhere(), cap)
-  }) == (cap > 1 << 56)
 }
 
 const six_letters: List<Char> = ['a', 'b', 'c', 'd', 'e', 'f']

@@ -1,13 +1,103 @@
-// Offers fields to recipes that differ from their own in every way that counts, and in some that
-// don't. A field is accepted just if the two plans agree as far as the call that made it.
-import patterns { Network, Recipe }
+// Which recipes own a field. It belongs to those that were built by the same calls, as far as the
+// one that made it, and any other refuses it.
+import patterns { Device, Hops, Network, Number, Paint, Recipe, Region }
 import random
-import ./helpers/plans {
+import ../helpers/coats { Coat, Light }
+import ../helpers/letters { Letters, line }
+import ../helpers/lines { in_a_line, settled }
+import ../helpers/plans {
   AnyField, At, Built, Call, Plan, Tile, build, color_of, halved, is_end, is_even, is_start, make,
   mixed, random_plan, shade_of,
 }
-import ./helpers/refusals { is_refused }
-import ./helpers/values { nan }
+import ../helpers/refusals { is_refused }
+import ../helpers/values { nan, own_value }
+
+// A light's input is its id.
+data Design { recipe: Recipe<Int, Int>, sources: Region, depth: Number, look: Paint }
+
+fn Design.new(take is_source: fn(Int) -> Bool, cap: Hops = 20) -> Design {
+  var recipe = Recipe<Int, Int>.new()
+  sources = recipe.marked(is_source)
+  depth = recipe.distance(sources, cap)
+  look = recipe.stripes(depth, width: 2, values: [1, 2])
+  Design { recipe, sources, depth, look }
+}
+
+// Lights 0 to 5 in a line, which have settled.
+fn six_lights(take recipe: Recipe<Int, Int>, look: Paint) -> Network<Int, Int> {
+  settled(in_a_line(Network.new(recipe, look, blank: -1), [0, 1, 2, 3, 4, 5]), max_rounds: 99)
+}
+
+fn is_collar(id: Int) -> Bool { Collar.is_at(id) }
+fn is_hem(id: Int) -> Bool { Hem.is_at(id) }
+
+test "a recipe of other pieces refuses the day's fields" {
+  day = Design.new(is_collar)
+  var night = Recipe<Int, Int>.new()
+  _ = night.everywhere()
+  look = night.shade(night.own_id(), own_value)
+  lights = six_lights(night, look)
+  expect is_refused(() => _ = lights.number(day.depth, 0))
+  expect is_refused(() => _ = lights.is_in(day.sources, 0))
+  expect is_refused(() => _ = lights.progress().settling(day.depth))
+}
+
+test "a recipe with another function refuses the day's fields" {
+  (day, night) = (Design.new(is_collar), Design.new(is_hem))
+  lights = six_lights(night.recipe, night.look)
+  expect is_refused(() => _ = lights.number(day.depth, 0))
+}
+
+test "a recipe with another cap shares only the fields before it" {
+  (day, night) = (Design.new(is_collar), Design.new(is_collar, cap: 3))
+  lights = six_lights(night.recipe, night.look)
+  expect is_refused(() => _ = lights.number(day.depth, 0))
+  expect lights.is_in(day.sources, 0)
+}
+
+test "a recipe that's built again shares its fields, whatever is added later" {
+  day = Design.new(is_collar)
+  var night = Design.new(is_collar)
+  _ = night.recipe.own_id()
+  lights = six_lights(night.recipe, night.look)
+  expect lights.ids().map(id => lights.number(day.depth, id)) == [0, 1, 2, 3, 4, 5]
+}
+
+test "a piece refuses a field from another recipe, and so does a new network" {
+  day = Design.new(is_collar)
+  expect is_refused(() => {
+    var night = Recipe<Int, Int>.new()
+    _ = night.solid(7)
+    _ = night.distance(day.sources, cap: 20)
+  })
+
+  var night = Recipe<Int, Int>.new()
+  _ = night.solid(7)
+  _ = night.distance(night.marked(is_hem), cap: 20)
+  expect is_refused(() => _ = Network.new(night, day.look, blank: -1))
+}
+
+test "a field that was added after the network was made is a mistake" {
+  var recipe = Letters.new()
+  look = recipe.solid('o')
+  lights = line(recipe, look, "x")
+  late = recipe.own_id()
+  expect is_refused(() => _ = lights.number(late, 0))
+  expect is_refused(() => _ = lights.progress().is_settled(late))
+}
+
+test "a device refuses a field from another recipe" {
+  (coat, other) = (Coat.new(), Coat.new(cap: 19))
+  var longer = Coat.new()
+  region = longer.recipe.everywhere()
+  expect is_refused(() => { _ = coat.light(10).number(other.depth) })
+  expect is_refused(() => { _ = coat.light(10).is_in(region) })
+  expect is_refused(() => { _ = Light.new(coat.recipe, other.look, :dark, 10, true, 1) })
+}
+
+// The next tests offer fields to recipes that differ from their own in every way that counts, and
+// in some that don't. A field is accepted just if the two plans agree as far as the call that made
+// it.
 
 // Has two regions, two numbers and two paints, for another call to build on.
 const base: Plan = [:starts, :ends, :measured, :own_id, :painted, :solid(0)]
@@ -218,4 +308,79 @@ test "a recipe that's built again shares its fields, whatever values and argumen
   _ = theirs.stripes(theirs.own_id(), 2, [nan])
   look = theirs.shade(theirs.own_id(), if each(false, true) { scaled } else { scaled(_, nan) })
   expect Network.new(ours, look, nan).is_settled()
+}
+
+// The rest are about functions that differ only in the type that they're used with. Stet gives them
+// one name, so the check can't tell them apart. README.md gives that limit, and the way round it.
+
+trait Landmark { is_at(id: Int) -> Bool uses nothing }
+
+data Collar {}
+data Hem {}
+
+Collar is Landmark {
+  fn is_at(id: Int) -> Bool { id == 0 }
+}
+
+Hem is Landmark {
+  fn is_at(id: Int) -> Bool { id == 5 }
+}
+
+fn is_on<Place: Landmark>(id: Int) -> Bool { Place.is_at(id) }
+
+data Band<Place: Landmark> {}
+
+fn Band.has(id: Int) -> Bool { Place.is_at(id) }
+
+fn is_on_collar(id: Int) -> Bool { is_on<Collar>(id) }
+fn is_on_hem(id: Int) -> Bool { is_on<Hem>(id) }
+
+// What this design's lights settle to, for a field that may be another's.
+fn Design.numbers(self, field: Number) -> List<Int?> {
+  lights = six_lights(@recipe, @look)
+  lights.ids().map(id => lights.number(field, id))
+}
+
+// The neighbors of one of this design's devices, once it has heard one of another's.
+fn Design.neighbors_after(self, other: Design) -> List<Int> {
+  var ours = Device.new(@recipe, @look, 0, id: 1, input: 1, patience: 1)
+  var theirs = Device.new(other.recipe, other.look, 0, id: 0, input: 0, patience: 1)
+  _ = theirs.tick()
+  ours.hear(theirs.packet())
+  ours.neighbors()
+}
+
+// If Stet ever names these differently, this fails, and the limit can go.
+test "recipes that differ only in the type behind a function are taken for one" {
+  (collar, hem) = each(
+    (Design.new(Collar.is_at), Design.new(Hem.is_at)),
+    (Design.new(is_on<Collar>), Design.new(is_on<Hem>)),
+    (Design.new(Band<Collar>.has), Design.new(Band<Hem>.has)),
+  )
+
+  expect hem.numbers(collar.depth) == [5, 4, 3, 2, 1, 0]
+  expect hem.neighbors_after(collar) == [0]
+}
+
+test "they refuse each other's fields and packets once each has a plain function of its own" {
+  (collar, hem) = each(
+    (Design.new(is_collar), Design.new(is_hem)),
+    (Design.new(is_on_collar), Design.new(is_on_hem)),
+  )
+
+  for (ours, theirs) in [(collar, hem), (hem, collar)] {
+    expect is_refused(() => _ = ours.numbers(theirs.depth))
+    expect ours.neighbors_after(theirs) fails :other_recipe
+  }
+}
+
+test "recipes that use the same type's function share their fields and packets" {
+  (ours, theirs) = each(
+    (Design.new(Collar.is_at), Design.new(Collar.is_at)),
+    (Design.new(is_on<Collar>), Design.new(is_on<Collar>)),
+    (Design.new(is_collar), Design.new(is_collar)),
+  )
+
+  expect ours.numbers(theirs.depth) == [0, 1, 2, 3, 4, 5]
+  expect ours.neighbors_after(theirs) == [0]
 }
