@@ -1,15 +1,7 @@
 // A network's lights show a new value only once it has lasted.
 import patterns { Dwell, Network, NotSettled }
-import ./helpers/coats { Coat, Color }
+import ./helpers/coats { Coat, colors, run }
 import ./helpers/looks { shown }
-
-fn colors(lights: Network<Bool, Color>) -> Text {
-  lights.ids().map(id => lights.value(id).name).join(" ")
-}
-
-fn run(edit lights: Network<Bool, Color>, rounds: Int) {
-  for _ in 0..rounds { lights.step() }
-}
 
 test "a coat's stripes show later than its depths" {
   coat = Coat.new()
@@ -98,42 +90,6 @@ test "a network isn't settled until its lights show their values" {
   expect colors(lights) == "red red gold gold red dark" and not lights.is_settled()
   expect lights.settle(1) == 1
   expect colors(lights) == "red red gold gold red red" and lights.is_settled()
-}
-
-test "the look is settling where a light waits, and what's built on it isn't" {
-  var coat = Coat.new()
-  edge = coat.recipe.border(coat.look)
-  var lights = coat.network(dwell: 9)
-  run(edit lights, 10)
-  expect colors(lights) == "red red dark dark dark dark"
-  progress = lights.progress()
-  expect progress.settling(coat.look) == [12, 13, 14, 15] and progress.changing(coat.look) == [12]
-  expect not progress.is_settled(coat.look)
-  expect progress.is_settled(coat.depth) and progress.is_settled(edge)
-  expect lights.ids().filter(id => lights.is_in(edge, id)) == [11, 12, 13, 14]
-
-  run(edit lights, 4)
-  expect lights.progress().is_settled(coat.look)
-}
-
-test "asked about one at a time, a coat's fields settle in turn" {
-  var coat = Coat.new()
-  halo = coat.recipe.near(coat.collar, 1)
-  var lights = coat.network(dwell: 3)
-  for round in 0..=10 {
-    expect lights.is_field_settled(halo) == (round >= 2)
-    expect lights.is_field_settled(coat.depth) == (round >= 6)
-    expect lights.is_field_settled(coat.look) == (round >= 8)
-    lights.step()
-  }
-
-  lights.unlink(12, 13)
-  for round in 0..=22 {
-    expect lights.is_field_settled(halo)
-    expect lights.is_field_settled(coat.depth) == (round >= 18)
-    expect lights.is_field_settled(coat.look) == (round >= 20)
-    lights.step()
-  }
 }
 
 test "a light whose value goes back to the one that it shows has nothing to wait for" {

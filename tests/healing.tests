@@ -1,6 +1,6 @@
 // Runs recipes through random damage, and compares them with the model. One recipe has every kind
 // of piece, and the others are composed at random.
-import patterns { NotSettled, Progress }
+import patterns { NotSettled }
 import random
 import ./helpers/plans { Settings, Tile, full_plan, some_plans }
 import ./helpers/trials { Event, Trial, busy_trial, random_event }
@@ -140,75 +140,5 @@ test "settle runs the rounds that step would, up to its limit" (settings: Settin
 
     expect trial.wall.is_settled() == stepped.wall.is_settled()
     for id in trial.world.ids() { expect trial.readings(id) == stepped.readings(id) }
-  }
-}
-
-// Compares each field with an earlier copy of the trial, at the nodes where it was reported final.
-fn Trial.expect_final(self, earlier: Trial, progress: Progress) {
-  for at in 0..@plan.size {
-    settling = @settling(progress, at)
-    for id in @world.ids() {
-      expect settling.has(id) or @reading(at, id) == earlier.reading(at, id)
-    }
-  }
-}
-
-test "what is reported final doesn't change in any later round" (settings: Settings, seed: u32) {
-  var rng = random.new(seed)
-  for plan in some_plans(settings, edit rng) {
-    var trial = busy_trial(plan, edit rng)
-    for _ in 0..rng.below(30) { trial.wall.step() }
-    for _ in 0..rng.below(3) { trial.apply(random_event(edit rng)) }
-
-    earlier = copy trial
-    progress = trial.wall.progress()
-    while not trial.wall.is_settled() {
-      trial.wall.step()
-      trial.expect_final(earlier, progress)
-    }
-
-    trial.expect_model()
-    for at in 0..trial.plan.size { expect trial.settling(trial.wall.progress(), at).is_empty() }
-  }
-}
-
-// On a busy network, nearly every node is settling for some reason, which hides a reason that the
-// report overlooks. So this makes one change to a network at rest.
-test "each round's report on a lone change is kept" (settings: Settings, seed: u32) {
-  var rng = random.new(seed)
-  for plan in some_plans(settings, edit rng) {
-    var trial = busy_trial(plan, edit rng)
-    _ = trial.wall.settle(1000)
-    for _ in 0..8 {
-      trial.apply(random_event(edit rng))
-      var reports = List<(Trial, Progress)>()
-      while not trial.wall.is_settled() {
-        expect reports.size < 1000
-        reports.push((trial, trial.wall.progress()))
-        trial.wall.step()
-        for (earlier, progress) in reports { trial.expect_final(earlier, progress) }
-      }
-    }
-  }
-}
-
-test "a report's three answers agree, and foretell the next round" (settings: Settings, seed: u32) {
-  var rng = random.new(seed)
-  for plan in some_plans(settings, edit rng) {
-    var trial = busy_trial(plan, edit rng)
-    for _ in 0..12 {
-      earlier = copy trial
-      progress = trial.wall.progress()
-      trial.wall.step()
-      for at in 0..trial.plan.size {
-        (changing, settling) = (trial.changing(progress, at), trial.settling(progress, at))
-        expect trial.is_settled(progress, at) == settling.is_empty()
-        expect changing.is_sorted() and settling.is_sorted()
-        expect changing.all(id => settling.has(id))
-        for id in trial.world.ids() {
-          expect changing.has(id) or trial.reading(at, id) == earlier.reading(at, id)
-        }
-      }
-    }
   }
 }

@@ -109,49 +109,3 @@ test "with a dwell, settle runs the rounds that step would, and leaves no scar" 
     trial.expect_model()
   }
 }
-
-test "a light shows nothing new once it's reported final, or in a round that wasn't foretold" (
-  settings: Settings,
-  seed: u32,
-  dwell: Spacing,
-) {
-  var rng = random.new(seed)
-  for plan in some_plans(settings, edit rng) {
-    var trial = busy_trial(plan, edit rng, dwell)
-    var finals = Map<Int, Int>()
-    for _ in 0..30 {
-      before = copy trial.wall
-      progress = trial.wall.progress()
-      settling = trial.settling(progress, trial.look)
-      changing = trial.changing(progress, trial.look)
-      expect changing.all(id => settling.has(id))
-      trial.wall.step()
-      for id in trial.wall.ids() {
-        if not settling.has(id) { _ = finals.get_or_insert(id, before.value(id)) }
-        if finals.get(id) is some(final) { expect trial.wall.value(id) == final }
-        expect changing.has(id) or trial.wall.value(id) == before.value(id)
-      }
-    }
-  }
-}
-
-test "asking about one field always agrees with a report" (
-  settings: Settings,
-  seed: u32,
-  dwell: Spacing,
-) {
-  var rng = random.new(seed)
-  for plan in some_plans(settings, edit rng) {
-    var trial = busy_trial(plan, edit rng, dwell)
-
-    // The changes are rare, so that some fields settle while others are still busy.
-    for _ in 0..40 {
-      progress = trial.wall.progress()
-      for at in 0..trial.plan.size {
-        expect trial.is_field_settled(at) == trial.is_settled(progress, at)
-      }
-
-      trial.apply(if rng.below(6) == 0 { random_event(edit rng) } else { :round })
-    }
-  }
-}

@@ -28,6 +28,14 @@ pub fn Coat.network(self, dwell: Dwell) -> Network<Bool, Color> {
   in_a_line(Network.new(@recipe, @look, :dark, dwell), inputs, first_id: 10)
 }
 
+pub fn colors(lights: Network<Bool, Color>) -> Text {
+  lights.ids().map(id => lights.value(id).name).join(" ")
+}
+
+pub fn run(edit lights: Network<Bool, Color>, rounds: Int) {
+  for _ in 0..rounds { lights.step() }
+}
+
 pub fn Coat.light(
   self,
   id: Int,

@@ -1,4 +1,10 @@
-import ./helpers/letters { Letters, is_letter, line, members, settled_line }
+// What a report, or `is_field_settled`, says is still settling.
+import patterns { Progress }
+import random
+import ../helpers/coats { Coat, colors, run }
+import ../helpers/letters { Letters, is_letter, line, members, settled_line }
+import ../helpers/plans { Settings, Spacing, some_plans }
+import ../helpers/trials { Trial, busy_trial, random_event }
 
 test "a field settles before those that are built on it, and apart from the others" {
   var recipe = Letters.new()
@@ -180,4 +186,158 @@ test "a report lists its nodes in order, whichever changed first" {
   for id in [3, 1] { lights.set_input(id, 'S') }
   progress = lights.progress()
   expect progress.changing(marks) == [1, 3] and progress.settling(marks) == [1, 3]
+}
+
+test "the look is settling where a light waits, and what's built on it isn't" {
+  var coat = Coat.new()
+  edge = coat.recipe.border(coat.look)
+  var lights = coat.network(dwell: 9)
+  run(edit lights, 10)
+  expect colors(lights) == "red red dark dark dark dark"
+  progress = lights.progress()
+  expect progress.settling(coat.look) == [12, 13, 14, 15] and progress.changing(coat.look) == [12]
+  expect not progress.is_settled(coat.look)
+  expect progress.is_settled(coat.depth) and progress.is_settled(edge)
+  expect lights.ids().filter(id => lights.is_in(edge, id)) == [11, 12, 13, 14]
+
+  run(edit lights, 4)
+  expect lights.progress().is_settled(coat.look)
+}
+
+test "asked about one at a time, a coat's fields settle in turn" {
+  var coat = Coat.new()
+  halo = coat.recipe.near(coat.collar, 1)
+  var lights = coat.network(dwell: 3)
+  for round in 0..=10 {
+    expect lights.is_field_settled(halo) == (round >= 2)
+    expect lights.is_field_settled(coat.depth) == (round >= 6)
+    expect lights.is_field_settled(coat.look) == (round >= 8)
+    lights.step()
+  }
+
+  lights.unlink(12, 13)
+  for round in 0..=22 {
+    expect lights.is_field_settled(halo)
+    expect lights.is_field_settled(coat.depth) == (round >= 18)
+    expect lights.is_field_settled(coat.look) == (round >= 20)
+    lights.step()
+  }
+}
+
+// The rest run random recipes through random damage.
+
+// Compares each field with an earlier copy of the trial, at the nodes where it was reported final.
+fn Trial.expect_final(self, earlier: Trial, progress: Progress) {
+  for at in 0..@plan.size {
+    settling = @settling(progress, at)
+    for id in @world.ids() {
+      expect settling.has(id) or @reading(at, id) == earlier.reading(at, id)
+    }
+  }
+}
+
+test "what is reported final doesn't change in any later round" (settings: Settings, seed: u32) {
+  var rng = random.new(seed)
+  for plan in some_plans(settings, edit rng) {
+    var trial = busy_trial(plan, edit rng)
+    for _ in 0..rng.below(30) { trial.wall.step() }
+    for _ in 0..rng.below(3) { trial.apply(random_event(edit rng)) }
+
+    earlier = copy trial
+    progress = trial.wall.progress()
+    while not trial.wall.is_settled() {
+      trial.wall.step()
+      trial.expect_final(earlier, progress)
+    }
+
+    trial.expect_model()
+    for at in 0..trial.plan.size { expect trial.settling(trial.wall.progress(), at).is_empty() }
+  }
+}
+
+// On a busy network, nearly every node is settling for some reason, which hides a reason that the
+// report overlooks. So this makes one change to a network at rest.
+test "each round's report on a lone change is kept" (settings: Settings, seed: u32) {
+  var rng = random.new(seed)
+  for plan in some_plans(settings, edit rng) {
+    var trial = busy_trial(plan, edit rng)
+    _ = trial.wall.settle(1000)
+    for _ in 0..8 {
+      trial.apply(random_event(edit rng))
+      var reports = List<(Trial, Progress)>()
+      while not trial.wall.is_settled() {
+        expect reports.size < 1000
+        reports.push((trial, trial.wall.progress()))
+        trial.wall.step()
+        for (earlier, progress) in reports { trial.expect_final(earlier, progress) }
+      }
+    }
+  }
+}
+
+test "a report's three answers agree, and foretell the next round" (settings: Settings, seed: u32) {
+  var rng = random.new(seed)
+  for plan in some_plans(settings, edit rng) {
+    var trial = busy_trial(plan, edit rng)
+    for _ in 0..12 {
+      earlier = copy trial
+      progress = trial.wall.progress()
+      trial.wall.step()
+      for at in 0..trial.plan.size {
+        (changing, settling) = (trial.changing(progress, at), trial.settling(progress, at))
+        expect trial.is_settled(progress, at) == settling.is_empty()
+        expect changing.is_sorted() and settling.is_sorted()
+        expect changing.all(id => settling.has(id))
+        for id in trial.world.ids() {
+          expect changing.has(id) or trial.reading(at, id) == earlier.reading(at, id)
+        }
+      }
+    }
+  }
+}
+
+test "a light shows nothing new once it's reported final, or in a round that wasn't foretold" (
+  settings: Settings,
+  seed: u32,
+  dwell: Spacing,
+) {
+  var rng = random.new(seed)
+  for plan in some_plans(settings, edit rng) {
+    var trial = busy_trial(plan, edit rng, dwell)
+    var finals = Map<Int, Int>()
+    for _ in 0..30 {
+      before = copy trial.wall
+      progress = trial.wall.progress()
+      settling = trial.settling(progress, trial.look)
+      changing = trial.changing(progress, trial.look)
+      expect changing.all(id => settling.has(id))
+      trial.wall.step()
+      for id in trial.wall.ids() {
+        if not settling.has(id) { _ = finals.get_or_insert(id, before.value(id)) }
+        if finals.get(id) is some(final) { expect trial.wall.value(id) == final }
+        expect changing.has(id) or trial.wall.value(id) == before.value(id)
+      }
+    }
+  }
+}
+
+test "asking about one field always agrees with a report" (
+  settings: Settings,
+  seed: u32,
+  dwell: Spacing,
+) {
+  var rng = random.new(seed)
+  for plan in some_plans(settings, edit rng) {
+    var trial = busy_trial(plan, edit rng, dwell)
+
+    // The changes are rare, so that some fields settle while others are still busy.
+    for _ in 0..40 {
+      progress = trial.wall.progress()
+      for at in 0..trial.plan.size {
+        expect trial.is_field_settled(at) == trial.is_settled(progress, at)
+      }
+
+      trial.apply(if rng.below(6) == 0 { random_event(edit rng) } else { :round })
+    }
+  }
 }
