@@ -1,8 +1,6 @@
 // What a device makes of the packets that it hears, and when.
 import patterns { Device, Recipe }
-import ./helpers/coats { Coat, Light, step }
-
-fn colors(line: [Light]) -> Text { line.map(light => light.value().name).join(" ") }
+import ./helpers/coats { Coat, Light, device_colors, step }
 
 fn packet_after(ticks: Int, take light: Light) -> List<u8> {
   for _ in 0..ticks { _ = light.tick() }
@@ -20,9 +18,9 @@ test "a line of devices grows its stripes, and heals after a cut" {
   coat = Coat.new()
   var line = coat.line()
   for _ in 1..=3 { expect step(edit line) }
-  expect colors(line) == "red red gold dark dark dark"
+  expect device_colors(line) == "red red gold dark dark dark"
   for _ in 4..=6 { expect step(edit line) }
-  expect colors(line) == "red red gold gold red red"
+  expect device_colors(line) == "red red gold gold red red"
   expect not step(edit line)
 
   for round in 1..=30 {
@@ -31,42 +29,8 @@ test "a line of devices grows its stripes, and heals after a cut" {
       expect line.map(light => light.number(coat.depth)) == [0, 1, 2, 5, 4, 5]
     }
 
-    expect (colors(line) == "red red gold dark dark dark") == (round >= 18)
+    expect (device_colors(line) == "red red gold dark dark dark") == (round >= 18)
   }
-}
-
-test "a line with a dwell shows what a network does, and sends what it would with none" {
-  coat = Coat.new()
-  var line = coat.line(dwell: 3), lights = coat.network(dwell: 3)
-  var plain = List.filled_by(6, at => Light.new(coat.recipe, coat.look, :dark, 10 + at, at == 0, 1))
-  for round in 1..=40 {
-    cut = if round > 10 { some(3) } else { none }
-    if round == 11 { lights.unlink(12, 13) }
-    _ = step(edit line, cut)
-    _ = step(edit plain, cut)
-    lights.step()
-    for at, light in line {
-      expect light.value() == lights.value(10 + at)
-      expect light.number(coat.depth) == lights.number(coat.depth, 10 + at)
-      expect light.packet() == plain[at].packet()
-    }
-  }
-
-  expect colors(line) == "red red gold dark dark dark"
-}
-
-test "devices with different dwells hear each other" {
-  coat = Coat.new()
-  var line = coat.line(dwell: 3)
-  line[5] = coat.light(15, dwell: 1)
-  for _ in 0..6 { _ = step(edit line) }
-  expect colors(line) == "red red gold gold dark red"
-}
-
-test "a tick reports that a value is shown, and not that one is waiting" {
-  var light = Coat.new().light(10, is_collar: true, dwell: 4)
-  expect List.filled_by(5, _ => (light.tick(), light.value()))
-    == [(true, :dark), (false, :dark), (false, :dark), (true, :red), (false, :red)]
 }
 
 test "a new device is blank, and a new input shows after a tick" {

@@ -51,6 +51,8 @@ pub fn Coat.line(self, dwell: Dwell = 1) -> List<Light> {
   List.filled_by(6, at => @light(10 + at, at == 0, dwell: dwell))
 }
 
+pub fn device_colors(line: [Light]) -> Text { line.map(light => light.value().name).join(" ") }
+
 // Each device in a line hears those beside it, and then all tick. The one at `cut` and the one
 // before it don't hear each other. Returns whether any tick reported a change.
 pub fn step<Input: Owned, Value: Owned + Copy + Same + Bytes<Anywhere>>(

@@ -2,7 +2,7 @@
 // blank is a dot.
 import patterns { Count, Dwell, Hops }
 import random
-import ./helpers/letters { Letters, Lights, is_letter, settled_line }
+import ../helpers/letters { Letters, Lights, is_letter, settled_line }
 
 // Stripes on the distance from the sources.
 data Stripes { colors: Text, width: Count, cap: Hops }
@@ -49,14 +49,15 @@ test "each light that's cut off from a strip of 300 changes just once" {
   }
 }
 
-test "on a strip, a dwell of the width plus 2 hides every passing stripe" {
+// That isn't enough for every list of colors. `advised_dwell` has the general rule.
+test "on a strip of two colors in turn, a dwell of the width plus 2 hides the passing stripes" {
   width = each(1..=8)
   for id, changes in changes_after_cut(length: 60, "rg", width, dwell: width + 2) {
     expect if id < 20 { changes.is_empty() } else { changes is [(_, '.')] }
   }
 }
 
-test "a passing stripe lasts for its width, rounded up to an even number" {
+test "with two colors in turn, a passing stripe lasts for its width, rounded up to an even number" {
   width = each(2..=8)
   longest = width.round_up(2)
   expect changes_after_cut(60, "rg", width, dwell: longest).any(changes => changes.size > 1)
