@@ -1,9 +1,9 @@
 // Values that hold floats, for which `==` doesn't say whether anything has changed.
 import patterns { Network, Paint, Recipe, Same }
 import random
-import ./helpers/lines { in_a_line, settled }
-import ./helpers/looks { shown }
-import ./helpers/values { nan, own_value }
+import ../helpers/lines { in_a_line, settled }
+import ../helpers/looks { shown }
+import ../helpers/values { nan, own_value }
 
 // A settled line of lights that show floats.
 fn strip(take recipe: Recipe<F64, F64>, look: Paint, inputs: [F64]) -> Network<F64, F64> {

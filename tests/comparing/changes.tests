@@ -1,7 +1,7 @@
-// A change anywhere in a user's value is shown, however large the value and however small the
-// change.
+// Which changes to a user's value count. One anywhere in it is shown, however large the value and
+// however small the change.
 import patterns { Device, Network, Recipe, Same }
-import ./helpers/values { own_value }
+import ../helpers/values { own_value }
 
 // Changes a settled light from one value to another, and back.
 fn expect_shown<Value: Owned + Copy + Same>(before: Value, after: Value) {

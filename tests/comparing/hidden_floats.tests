@@ -3,9 +3,9 @@
 import bytes { Bytes }
 import patterns { Device, Dwell, Network, NotSettled, Recipe, Same }
 import sorted { SortedMap }
-import ./helpers/lines { in_a_line }
-import ./helpers/looks { shown }
-import ./helpers/values { nan, own_value }
+import ../helpers/lines { in_a_line }
+import ../helpers/looks { shown }
+import ../helpers/values { nan, own_value }
 
 fn is_source(id: Int) -> Bool { id <= 1 }
 
