@@ -3,7 +3,7 @@
 // Every packet carries this hash, so if the text that's hashed ever changes, updated devices will
 // refuse those that haven't been. That text is more than the words in `describe` and in the calls
 // of `Recipe.record`. It also has the names of `stripe_at` and `zone_at`, and the way that Spread,
-// Corridor and Election print. A test holds the bytes of packets that use them all.
+// Corridor and Election print. tests/devices/packets.tests holds them all to that.
 
 import sha256 { sha256 }
 import ./node { Piece }

@@ -53,6 +53,18 @@ pub fn Coat.line(self, dwell: Dwell = 1) -> List<Light> {
 
 pub fn device_colors(line: [Light]) -> Text { line.map(light => light.value().name).join(" ") }
 
+pub fn packet_after(ticks: Int, take light: Light) -> List<u8> {
+  for _ in 0..ticks { _ = light.tick() }
+  light.packet()
+}
+
+pub fn depths_in_next(ticks: Size, edit light: Light, coat: Coat) -> List<Int?> {
+  List.filled_by(ticks, _ => {
+    _ = light.tick()
+    light.number(coat.depth)
+  })
+}
+
 // Each device in a line hears those beside it, and then all tick. The one at `cut` and the one
 // before it don't hear each other. Returns whether any tick reported a change.
 pub fn step<Input: Owned, Value: Owned + Copy + Same + Bytes<Anywhere>>(

@@ -6,10 +6,10 @@ import cursor
 import leb128
 import patterns { Device, Recipe }
 import random
-import ./helpers/plans { Plan, Settings, some_plans }
-import ./helpers/swarms { Tiled, device_for, readings }
-import ./helpers/trials { Trial, busy_trial }
-import ./helpers/values { own_value }
+import ../helpers/plans { Plan, Settings, some_plans }
+import ../helpers/swarms { Tiled, device_for, readings }
+import ../helpers/trials { Trial, busy_trial }
+import ../helpers/values { own_value }
 
 const extremes: List<u64> = [0, 1, 2, 3, 127, 1 << 56, (1 << 56) + 1, 1 << 63, u64.max_value()]
 

@@ -1,18 +1,6 @@
 // What a device makes of the packets that it hears, and when.
 import patterns { Device, Recipe }
-import ./helpers/coats { Coat, Light, device_colors, step }
-
-fn packet_after(ticks: Int, take light: Light) -> List<u8> {
-  for _ in 0..ticks { _ = light.tick() }
-  light.packet()
-}
-
-fn depths_in_next(ticks: Size, edit light: Light, coat: Coat) -> List<Int?> {
-  List.filled_by(ticks, _ => {
-    _ = light.tick()
-    light.number(coat.depth)
-  })
-}
+import ../helpers/coats { Coat, depths_in_next, device_colors, packet_after, step }
 
 test "a line of devices grows its stripes, and heals after a cut" {
   coat = Coat.new()
@@ -126,63 +114,6 @@ test "neighbors are listed in order, once each, and are forgotten one by one" {
   expect light.neighbors() == [Int.min_value(), -3, 0, 12, Int.max_value()]
   _ = light.tick()
   expect light.neighbors() == [Int.min_value(), 0, 12]
-}
-
-test "damaged and foreign packets are refused, and a device's own is ignored" {
-  coat = Coat.new()
-  packet = packet_after(1, coat.light(10, is_collar: true))
-  var light = coat.light(11)
-  for at in 0..packet.size {
-    for flipped in 1..=255 {
-      var changed = copy packet
-      changed[at] ^= u8(flipped)
-      expect light.hear(changed) fails :damaged
-    }
-
-    expect light.hear(packet[..at]) fails :damaged
-  }
-
-  for byte in 0..=255 { expect light.hear(packet + [u8(byte)]) fails :damaged }
-
-  var longer = Coat.new()
-  _ = longer.recipe.everywhere()
-  for other in [Coat.new(cap: 19), longer] {
-    for id in [10, 11] {
-      expect light.hear(packet_after(1, other.light(id, is_collar: true))) fails :other_recipe
-    }
-
-    var theirs = other.light(12)
-    expect theirs.hear(packet) fails :other_recipe
-  }
-
-  light.hear(light.packet())
-  light.hear(packet_after(1, coat.light(11, is_collar: true)))
-  expect light.neighbors().is_empty()
-  expect depths_in_next(1, edit light, coat) == [none]
-}
-
-test "a device hears one with another look, blank and patience, from a recipe that's built again" {
-  var ours = Coat.new(), theirs = Coat.new()
-  _ = ours.recipe.solid(:gold)
-  look = theirs.recipe.solid(:gold)
-  var light = ours.light(11)
-  light.hear(packet_after(1, Device.new(theirs.recipe, look, :red, 10, true, patience: 9)))
-  expect depths_in_next(1, edit light, ours) == [1]
-}
-
-test "a coat's packets are small, and no longer for 50 more pieces of stripes" {
-  var striped = Coat.new()
-  for _ in 0..50 { _ = striped.recipe.stripes(striped.depth, 2, [:red, :gold]) }
-  var plain_line = Coat.new().line(), striped_line = striped.line()
-  for round in 0..30 {
-    sizes = plain_line.map(light => light.packet().size)
-    expect sizes.all(size => size <= 32)
-    expect striped_line.map(light => light.packet().size) == sizes
-
-    cut = if round >= 7 { some(3) } else { none }
-    _ = step(edit plain_line, cut)
-    _ = step(edit striped_line, cut)
-  }
 }
 
 test "a link that's heard only one way can leave two leaders side by side" {

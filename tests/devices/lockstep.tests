@@ -1,8 +1,8 @@
 // Devices with a patience of 1 that run in step match a network, round for round.
 import random
-import ./helpers/plans { Plan, Settings, some_plans }
-import ./helpers/swarms { Swarm, readings }
-import ./helpers/trials { Event, Trial, random_event, random_line, random_tile }
+import ../helpers/plans { Plan, Settings, some_plans }
+import ../helpers/swarms { Swarm, readings }
+import ../helpers/trials { Event, Trial, random_event, random_line, random_tile }
 
 data Twins { trial: Trial, swarm: Swarm = Swarm {} }
 

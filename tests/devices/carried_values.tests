@@ -1,8 +1,8 @@
 // A user's value arrives at another device exactly.
 import bytes { Anywhere, Bytes }
 import patterns { Device, Recipe, Same }
-import ./helpers/coats { step }
-import ./helpers/values { nan }
+import ../helpers/coats { step }
+import ../helpers/values { nan }
 
 data Lamp<Value> { is_collar: Bool, value: Value }
 

@@ -1,9 +1,9 @@
 // Devices at their own paces, on a radio that loses, delays, repeats and garbles packets, come to
 // rest on a settled network's pattern.
 import random
-import ./helpers/plans { Plan, Settings, Tile, some_plans }
-import ./helpers/swarms { Tiled, device_for, readings }
-import ./helpers/trials { Event, Trial, busy_trial, random_event }
+import ../helpers/plans { Plan, Settings, Tile, some_plans }
+import ../helpers/swarms { Tiled, device_for, readings }
+import ../helpers/trials { Event, Trial, busy_trial, random_event }
 
 const max_delay = 6
 
