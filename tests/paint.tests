@@ -1,7 +1,6 @@
 import patterns { Network, Recipe }
-import ./helpers/letters { Letters, Lights, is_letter, line, numbers, picture, settled_line }
+import ./helpers/letters { Letters, Lights, is_letter, numbers, picture, settled_line }
 import ./helpers/refusals { panics }
-import ./helpers/values { own_value }
 
 fn offset_from_m(letter: Char) -> Int { Int(letter) - Int('m') }
 fn later_letter(letter: Char, steps: Int) -> Char { Char(u8(Int(letter) + steps)) }
@@ -24,16 +23,6 @@ test "stripes keep their width through negative numbers" {
   var recipe = Letters.new()
   look = recipe.stripes(recipe.measured(offset_from_m), 2, ['r', 'g', 'b'])
   expect picture(settled_line(recipe, look, "ijklmnop")) == "ggbbrrgg"
-}
-
-test "a node is blank until its first round" {
-  var recipe = Letters.new()
-  look = recipe.painted(own_value)
-  var lights = line(recipe, look, "abc")
-  expect picture(lights) == "..."
-  lights.step()
-  expect picture(lights) == "abc"
-  expect lights.value(3) fails :unknown_node(3)
 }
 
 test "a tint needs both a value and a number" {

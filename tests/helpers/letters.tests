@@ -1,5 +1,5 @@
 // Small networks for the examples in the other tests. Each node's input is a letter.
-import patterns { Dwell, Network, Number, Paint, Recipe, Region }
+import patterns { Dwell, Hops, Network, Number, Paint, Recipe, Region }
 import ./lines { in_a_line, settled }
 
 pub type Letters = Recipe<Char, Char>
@@ -15,6 +15,14 @@ pub fn line(take recipe: Letters, look: Paint, letters: Str, dwell: Dwell = 1) -
 
 pub fn settled_line(take recipe: Letters, look: Paint, letters: Str, dwell: Dwell = 1) -> Lights {
   settled(line(recipe, look, letters, dwell), max_rounds: 1000)
+}
+
+// A line of nodes that measure their distance from an S.
+pub fn measuring(letters: Str, cap: Hops) -> (Lights, Number) {
+  var recipe = Letters.new()
+  distance = recipe.distance(recipe.marked(is_letter(_, 'S')), cap)
+  look = recipe.solid('o')
+  (line(recipe, look, letters), distance)
 }
 
 // Has a node for each letter that isn't a space, linked to those beside, above and below it. A

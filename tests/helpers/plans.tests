@@ -4,6 +4,10 @@ import random
 
 pub data Tile { is_start: Bool, is_end: Bool, shade: u8 }
 
+pub const plain = Tile { is_start: false, is_end: false, shade: 0 }
+pub const start = Tile { ..plain, is_start: true }
+pub const end = Tile { ..plain, is_end: true }
+
 // The position of an earlier call in a plan.
 pub type At = Size
 

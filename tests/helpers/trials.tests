@@ -2,7 +2,7 @@
 import patterns { Dwell, Network, Progress }
 import random
 import ./model { Answers, World, members }
-import ./plans { AnyField, At, Built, Plan, Tile, build }
+import ./plans { AnyField, At, Built, Plan, Tile, build, plain }
 
 pub const blank = 1 << 40  // No plan paints this.
 
@@ -123,6 +123,20 @@ pub fn Trial.apply(edit self, event: Event) {
     }
     :round => @wall.step()
   }
+}
+
+// Adds a line of plain nodes that leads away from one, and returns the last. Their ids are
+// negative.
+pub fn Trial.add_tail(edit self, from: Int, length: Int) -> Int {
+  var last = from
+  for _ in 0..length {
+    id = -1 - @world.tiles.size
+    @apply(:put(id, plain))
+    @apply(:link(last, id))
+    last = id
+  }
+
+  last
 }
 
 pub fn random_tile(edit rng: random.Rng) -> Tile {

@@ -1,57 +1,49 @@
-// Runs recipes through random damage, and compares them with the model. One recipe has every kind
-// of piece, and the others are composed at random.
+// What one round does, and how `settle` runs them.
 import patterns { NotSettled }
 import random
-import ./helpers/plans { Settings, Tile, full_plan, some_plans }
-import ./helpers/trials { Event, Trial, busy_trial, random_event }
+import ../helpers/letters { Letters, line, measuring, numbers, picture }
+import ../helpers/plans { Settings, Tile, some_plans }
+import ../helpers/trials { Event, busy_trial, random_event }
+import ../helpers/values { own_value }
 
-// An Event with so few ids that generated ones often name the same node.
-type Id = Int where -2 <= it < 22
-type CloseEvent = put(Id, Tile) | remove(Id) | link(Id, Id) | unlink(Id, Id) | round
-
-fn CloseEvent.widened(self) -> Event {
-  match self {
-    :put(id, tile) => :put(id, tile)
-    :remove(id) => :remove(id)
-    :link(a, b) => :link(a, b)
-    :unlink(a, b) => :unlink(a, b)
-    :round => :round
-  }
+test "a node is blank until its first round" {
+  var recipe = Letters.new()
+  look = recipe.painted(own_value)
+  var lights = line(recipe, look, "abc")
+  expect picture(lights) == "..."
+  lights.step()
+  expect picture(lights) == "abc"
+  expect lights.value(3) fails :unknown_node(3)
 }
 
-test "any history settles to the model's pattern" (
-  settings: Settings,
-  seed: u32,
-  events: List<CloseEvent>,
-) {
-  var rng = random.new(seed)
-  for plan in some_plans(settings, edit rng) {
-    var trial = Trial.new(plan)
-    for event in events { trial.apply(event.widened()) }
-    _ = trial.wall.settle(1000)
-    trial.expect_model()
-  }
+test "settle stops at its limit, and can carry on" {
+  var (lights, distance) = measuring("S....", 1 << 56)
+  expect lights.settle(2) fails NotSettled { max_rounds: 2 }
+  expect numbers(lights, distance) == "01---"
+  expect lights.settle(3) == 3 and lights.settle(0) == 0
 }
 
-test "a busy network heals after each burst of damage" (settings: Settings, seed: u32) {
+test "settle runs the rounds that step would, up to its limit" (settings: Settings, seed: u32) {
   var rng = random.new(seed)
   for plan in some_plans(settings, edit rng) {
     var trial = busy_trial(plan, edit rng)
-    for _ in 0..3 {
-      for _ in 0..=rng.below(8) { trial.apply(random_event(edit rng)) }
-      _ = trial.wall.settle(1000)
-      trial.expect_model()
+    var stepped = copy trial
+    max_rounds = rng.below(30)
+    var rounds = 0
+    while rounds < max_rounds and not stepped.wall.is_settled() {
+      stepped.wall.step()
+      rounds += 1
     }
-  }
-}
 
-test "distances are exact one round after their cap" (settings: Settings, seed: u32) {
-  var rng = random.new(seed)
-  var trial = busy_trial(full_plan(settings), edit rng)
-  for _ in 0..=settings.cap { trial.wall.step() }
-  starts = trial.world.marked(tile => tile.is_start)
-  from_start = trial.plan.find_where(call => call is :distance(_, _)) else panic("no distance")
-  expect trial.answers(from_start) == trial.world.distances(starts, settings.cap)
+    if stepped.wall.is_settled() {
+      expect trial.wall.settle(max_rounds) == rounds
+    } else {
+      expect trial.wall.settle(max_rounds) fails NotSettled { max_rounds }
+    }
+
+    expect trial.wall.is_settled() == stepped.wall.is_settled()
+    for id in trial.world.ids() { expect trial.readings(id) == stepped.readings(id) }
+  }
 }
 
 test "news travels at most one hop in a round" (settings: Settings, seed: u32, tile: Tile) {
@@ -117,28 +109,5 @@ test "skipping quiet nodes makes no difference in any round" (settings: Settings
       restless.apply(event)
       for id in trial.world.ids() { expect restless.readings(id) == trial.readings(id) }
     }
-  }
-}
-
-test "settle runs the rounds that step would, up to its limit" (settings: Settings, seed: u32) {
-  var rng = random.new(seed)
-  for plan in some_plans(settings, edit rng) {
-    var trial = busy_trial(plan, edit rng)
-    var stepped = copy trial
-    max_rounds = rng.below(30)
-    var rounds = 0
-    while rounds < max_rounds and not stepped.wall.is_settled() {
-      stepped.wall.step()
-      rounds += 1
-    }
-
-    if stepped.wall.is_settled() {
-      expect trial.wall.settle(max_rounds) == rounds
-    } else {
-      expect trial.wall.settle(max_rounds) fails NotSettled { max_rounds }
-    }
-
-    expect trial.wall.is_settled() == stepped.wall.is_settled()
-    for id in trial.world.ids() { expect trial.readings(id) == stepped.readings(id) }
   }
 }
