@@ -1,29 +1,10 @@
+// The pieces that run a user's function on other fields: `shade`, `tint` and `calculate`.
 import patterns { Network, Recipe }
-import ./helpers/letters { Letters, Lights, is_letter, numbers, picture, settled_line }
-import ./helpers/refusals { panics }
+import ../helpers/letters { Letters, Lights, is_letter, numbers, picture, settled_line }
+import ../helpers/refusals { panics }
 
-fn offset_from_m(letter: Char) -> Int { Int(letter) - Int('m') }
 fn later_letter(letter: Char, steps: Int) -> Char { Char(u8(Int(letter) + steps)) }
 fn minus(a: Int, b: Int) -> Int { a - b }
-
-test "stripes repeat along a distance, and are blank beyond it" {
-  var recipe = Letters.new()
-  depth = recipe.distance(recipe.marked(is_letter(_, 'S')), 7)
-  look = recipe.stripes(depth, 2, ['r', 'g', 'b'])
-  var lights = settled_line(recipe, look, "S.........")
-  expect picture(lights) == "rrggbbrr.."
-
-  lights.remove(3)
-  lights.link(2, 4)
-  _ = lights.settle(99)
-  expect picture(lights) == "rrggbbrr."
-}
-
-test "stripes keep their width through negative numbers" {
-  var recipe = Letters.new()
-  look = recipe.stripes(recipe.measured(offset_from_m), 2, ['r', 'g', 'b'])
-  expect picture(settled_line(recipe, look, "ijklmnop")) == "ggbbrrgg"
-}
 
 test "a tint needs both a value and a number" {
   var recipe = Letters.new()

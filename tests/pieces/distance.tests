@@ -1,5 +1,5 @@
 // The hops that `distance` counts.
-import ./helpers/letters { measuring, numbers }
+import ../helpers/letters { measuring, numbers }
 
 test "a distance spreads by one hop in each round, as far as its cap" {
   var (lights, distance) = measuring("S....", 3)

@@ -1,6 +1,7 @@
+// What `copy_nearest` broadcasts from its sources.
 import patterns { Hops }
-import ./helpers/letters { Letters, Lights, is_letter, members, numbers, picture, settled_line }
-import ./helpers/values { own_value }
+import ../helpers/letters { Letters, Lights, is_letter, members, numbers, picture, settled_line }
+import ../helpers/values { own_value }
 
 fn is_capital(letter: Char) -> Bool { letter is 'A'..='Z' }
 

@@ -1,6 +1,7 @@
-import ./helpers/letters { Letters, is_letter, members, picture, settled_line }
-import ./helpers/plans { is_even }
-import ./helpers/values { own_value }
+// The pieces that make regions, masks and layers, such as `near`, `border` and `overlay`.
+import ../helpers/letters { Letters, is_letter, members, picture, settled_line }
+import ../helpers/plans { is_even }
+import ../helpers/values { own_value }
 
 test "regions overlap, join and invert" {
   var recipe = Letters.new()

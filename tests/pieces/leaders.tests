@@ -1,9 +1,9 @@
-// Which candidates lead.
-import ../election { rank_of }
-import ./helpers/letters { Letters, Lights, is_letter, line, picture }
-import ./helpers/model { members }
-import ./helpers/plans { At, plain, start }
-import ./helpers/trials { Trial }
+// Which candidates `leaders` chooses.
+import ../../election { rank_of }
+import ../helpers/letters { Letters, Lights, is_letter, line, picture }
+import ../helpers/model { members }
+import ../helpers/plans { At, plain, start }
+import ../helpers/trials { Trial }
 
 // Shows an L at each leader, on a line whose candidates are marked c.
 fn electing(letters: Str, spacing: Int, seed: Int = 0) -> Lights {
