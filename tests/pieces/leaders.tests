@@ -1,4 +1,5 @@
-// Which candidates `leaders` chooses.
+// Which candidates `leaders` chooses. This needs the private `rank_of`, so it can't import
+// patterns, which would let it see only what a user does.
 import ../../election { rank_of }
 import ../helpers/letters { Letters, Lights, is_letter, line, picture }
 import ../helpers/model { members }
