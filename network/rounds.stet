@@ -23,6 +23,7 @@ pub fn Network.step(edit self) {
   claim if (old self).has_no_news_or_waits() { @has_no_news_or_waits() }
 
   @finish_round(@next_changes())
+  proof round_makes_marks_exact(old self, self)
 }
 
 // The next round's messages, for the nodes that have something different to say.

@@ -1,4 +1,4 @@
-// The terms that the network's claims use. None of this is compiled.
+// The terms that the network's claims use, and two lemmas about them. None of this is compiled.
 
 part of network
 
@@ -135,4 +135,30 @@ proof fn hears_the_same<Input: Owned, Value: Owned>(
 ) {
   require every id in linked { identical(said(a, id), said(b, id)) }
   claim identical(heard_from(linked, a), heard_from(linked, b))
+}
+
+proof fn round_makes_marks_exact<Input: Owned, Value: Owned + Copy + Same>(
+  before: Network<Input, Value>,
+  after: Network<Input, Value>,
+) {
+  require after.is_unchanged(before)
+  require every id, node in after.nodes { before.may_say(id, node.message) }
+  claim after.has_exact_marks()
+
+  prove every slot, piece in after.recipe.pieces {
+    if piece is :marked(is_marked) {
+      every id, node in after.nodes { after.is_member(slot, id) == is_marked(node.input) }
+    }
+  } by {
+    if piece is :marked(is_marked) {
+      prove every id, node in after.nodes {
+        after.is_member(slot, id) == is_marked(node.input)
+      } by {
+        prove identical(after.input_of(id), before.input_of(id))
+        prove identical(node.input, before.nodes[id].input)
+        prove before.may_say(id, node.message)
+        prove has_reading(node.message, slot) == is_marked(before.nodes[id].input)
+      }
+    }
+  }
 }
