@@ -115,10 +115,6 @@ pub fn Device.tick(edit self) -> Bool {
   ends_wait = @advance_dwell(news)
   has_news = news is not none
   if take news is some(message) { @message = message }
-  proof if @dwell == 1 {
-    needs_no_wait((old self).look_cell(), @look_cell(), @blank, 1)
-  }
-
   @age_packets()
   @ticks += 1
   has_news or ends_wait

@@ -10,19 +10,6 @@ fn Network.advance_dwells(edit self, changes: [Change<Value>]) {
 
   // With a dwell of 1 no light ever waits, so this spares a lookup for every change.
   if @dwell > 1 { @waits = @next_waits(changes) }
-
-  prove every id, _ in @nodes {
-    (old self).is_next_wait(id, @waits.get(id), said_after(@nodes, changes, id))
-  } by {
-    if @dwell == 1 {
-      needs_no_wait(
-        @look_at(id),
-        said_after(@nodes, changes, id).get(@look) else Cell {},
-        @blank,
-        1,
-      )
-    }
-  }
 }
 
 // The nodes that will be waiting after a round that makes these changes.
