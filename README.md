@@ -1,11 +1,20 @@
 # patterns
-Patterns that heal themselves, for lights on a costume or tiles on a wall that know only their
-neighbors. You compose a recipe from distances, broadcasts and spaced leaders. The package runs it
-in rounds of messages between neighbors, while you add, remove and rewire nodes. Each node gets a
-value of your own type, and you can ask what is still settling. Preview a pattern on a *network*,
+This Stet package makes patterns that heal themselves, for lights on a costume or tiles on a wall
+that know only their neighbors. You describe a pattern, such as stripes around a collar, and the
+package grows it from messages between neighbors. If you add, remove or rewire lights, it grows
+again to fit. You can preview a pattern on a *network*, which holds all the lights in one program,
 and then run it on *devices*, which each keep their own time.
 
-Add it with `stet add DIR lights/patterns`, where DIR is this folder.
+## Growing a pattern
+Make a project somewhere else, and add the package to it. Here, DIR is the path of this folder.
+
+```sh
+stet new coat tool empty
+cd coat
+stet add DIR lights/patterns
+```
+
+Put this program in src/main.stet. It grows stripes along six lights, and then breaks a wire.
 
 ```stet
 import lights/patterns { Network, Recipe }
@@ -27,23 +36,80 @@ fn main() {
   }
 
   _ = coat.settle(max_rounds: 100)
-  Console.print(coat.ids().map(id => coat.value(id).name).join(" "))  // red red gold gold red red
+  Console.print(coat.ids().map(id => coat.value(id).name).join(" "))
 
   coat.unlink(2, 3)  // A wire breaks.
   coat.step()
-  Console.print("{coat.is_field_settled(depth)}")  // false
+  Console.print("settled: {coat.is_field_settled(depth)}")
 
   _ = coat.settle(max_rounds: 100)
-  Console.print(coat.ids().map(id => coat.value(id).name).join(" "))  // red red gold dark dark dark
+  Console.print(coat.ids().map(id => coat.value(id).name).join(" "))
 }
 ```
 
-demo/main.stet draws a wall that grows spots and a ribbon, is torn, and heals. To see it, build it
-with `stet build demo/main.stet -o tmp/demo` and run `tmp/demo`.
+`stet run` then prints this. The lights beyond the break can't hear the collar, so they go dark.
+
+```text
+red red gold gold red red
+settled: false
+red red gold dark dark dark
+```
+
+demo/main.stet is a larger example, in which a wall grows spots and a ribbon, is torn, and heals. To
+see it, run `stet build demo/main.stet -o tmp/demo` in this folder, and then `tmp/demo`.
+
+### The words that this page uses
+- A *node* is one light or tile. It has an id, and an *input*, which is what it knows about itself.
+  Its *neighbors* are the nodes that it's linked to, and a *hop* is one step along a link.
+- A *recipe* describes a pattern, and is built from *pieces* such as `distance` and `stripes`. Each
+  piece gives a *field*, which is something that every node works out for itself, such as `depth`.
+- A *source* is a node that a distance is measured from, and the *cap* is the most hops that count.
+- A *value* is what a node shows. It has a type of your own, such as `Color`.
+- The *look* is the field that you choose for the nodes to show. The *blank* is the value that a
+  node shows while the look gives it none, as when it's new or is cut off from every source.
+- In a *round*, every node works out its fields from its input and its neighbors' last messages, and
+  makes a new message. It has *news* if that message will differ from its last.
+- A network is *settled* when no node has news and every node shows its look, or else the blank. It
+  then stays as it is until you change it. Until then, it's *settling*.
+
+## The network
+A network has these calls.
+
+| To | Call |
+|-|-|
+| Change it, between any two rounds | `add(id, input)`, `remove(id)`, `link(a, b)`, `unlink(a, b)`, `set_input(id, input)` |
+| Run it | `step()` for one round, or `settle(max_rounds)`, which fails if those aren't enough |
+| Read a node | `value(id)`, `number(field, id)`, `is_in(region, id)`, `neighbors(id)`, `has(id)`, `ids()` |
+| Ask whether it's settled | `is_settled()` for all of it, or `is_field_settled(field)` for one field |
+| See what's settling, and where | `progress()`, which returns a *report* |
+
+A report answers three questions about any field.
+
+- `is_settled(field)` says whether the field and all that it's built from have stopped changing.
+- `settling(field)` lists the nodes where it may still change. It's final at all the others. A
+  change of leaders can travel any distance, so for them that's every node connected to a change.
+- `changing(field)` lists the nodes that will have news of it in the next round.
+
+To wait for one field, ask `is_field_settled`. It gives the answer that a report would, and is much
+cheaper, since it costs about as much as a round. This loop crosses a strip of 50,000 in 0.03 s.
+
+```stet
+while not strip.is_field_settled(depth) { strip.step() }
+```
+
+A round visits only the nodes that have something new to go on, or are waiting to show a value. In
+bench/main.stet, a wall of 10,000 tiles grows its pattern in about 0.2 s (200 rounds). One of
+100,000 takes 2.5 s (630 rounds).
+
+A value can be of any type that has `==`. Its floats are compared by their bits to see whether it
+changed, so a NaN settles like any other, in a List, a Map or a Deque too. The exceptions are under
+"Floats that can't be seen". Code that's generic in a network's value, or in a part of it, asks for
+`Owned + Copy + Same`.
 
 ## The pieces
-Each method of a `Recipe` returns a *field*, which every node works out for itself. A `Region` is a
-set of nodes, a `Number` gives each an Int or none, and a `Paint` gives each your value or none.
+Each piece is a method of `Recipe`, and returns one of three kinds of field. A `Region` is a set of
+nodes, a `Number` gives each node an Int or none, and a `Paint` gives each a value or none. A look
+is a Paint.
 
 | Piece | Gives | What it is |
 |-|-|-|
@@ -69,51 +135,13 @@ A field belongs to any recipe that was built by the same calls in the same order
 including the one that made it. So a copy of a recipe, or one that's built again, shares its fields,
 whatever is added later. Calls are the same if they name the same piece, with the same fields, the
 same settings and functions of the same names. Any other field panics at once, with "this field
-isn't part of the recipe".
-
-That check can't see your own values, as in `solid` and `stripes`, or the arguments that you fill
-in, or which module a function is from. Recipes that differ only in those accept each other's
-fields, so one that has `is_kind(_, :hem)` in place of `is_kind(_, :pin)` answers for the hem.
-
-Nor can it see **which type a trait's function or a generic function is used with**, since Stet
-gives them all one name. `Collar.is_at` and `Hem.is_at` are the same to it if `is_at` is a trait's,
-and so are `at<Collar>` and `at<Hem>`, or `Band<Collar>.has` and `Band<Hem>.has`. Recipes that
-differ only in that accept each other's fields and packets, with no warning. To have them refused,
-give each recipe a plain function with a name of its own, and use that in place of the other:
-
-```stet
-fn is_collar(id: Int) -> Bool { Collar.is_at(id) }
-fn is_hem(id: Int) -> Bool { Hem.is_at(id) }
-```
-
-## The network
-| To | Call |
-|-|-|
-| Change it, between any two rounds | `add(id, input)`, `remove(id)`, `link(a, b)`, `unlink(a, b)`, `set_input(id, input)` |
-| Run it | `step()` for one round, or `settle(max_rounds)`, which fails if those aren't enough |
-| Read a node | `value(id)`, `number(field, id)`, `is_in(region, id)`, `neighbors(id)`, `has(id)`, `ids()` |
-| Ask whether it's settled | `is_settled()` for all of it, or `is_field_settled(field)` for one field |
-| See what's settling, and where | `progress()`, whose report has the three below |
-
-- `is_settled(field)` says whether the field and all that it's built from have stopped changing.
-- `settling(field)` lists the nodes where it may still change. It's final at all the others. A
-  change of leaders can travel any distance, so for them that's every node connected to a change.
-- `changing(field)` lists the nodes that will have news of it in the next round.
-
-**A report can cost far more than a round.** For each piece, it visits every node within that
-piece's cap of a change, which may be the whole network. While a distance grows along a strip of
-50,000, each report takes about 3 ms, or as long as 10,000 rounds. So to wait for one field, ask
-`is_field_settled`. It gives the answer that a report would, for about the cost of a round, and this
-loop crosses that strip in 0.03 s.
-
-```stet
-while not strip.is_field_settled(depth) { strip.step() }
-```
+isn't part of the recipe". What that check misses is under "Recipes that can't be told apart".
 
 ## Stopping flicker
 While a pattern heals, a light's value can change many times. Give a network or a device a *dwell*,
 and a light takes a value only once it has had the same one after each of its last `dwell` rounds,
-or ticks. Until then it goes on showing what it showed. A dwell is at least 1, which is the default.
+or on a device, ticks. Until then it *waits*, and goes on showing what it showed. A dwell is at
+least 1, which is the default.
 
 ```stet
 var coat = Network.new(recipe, look, blank: :dark, dwell: 3)
@@ -164,22 +192,13 @@ If your colors all differ, that's never more than the width plus 2, or plus 1 fo
 - Keep it no larger than you need. Every real change shows `dwell - 1` rounds late, and a value that
   never lasts that long, as in a fast animation, is never shown.
 
-**The rule promises nothing on any other network,** such as a loop, a wall or a strip with two
-sources. A light there may change more than once.
-
-- A part that's cut off at two different depths can pause in its count, and show a passing stripe.
-  Take lights 0 to 59 with a source at each end, a cap of 60, red and gold 3 wide, and the rule's
-  dwell of 5. If the links from 0 to 1 and from 40 to 41 are cut together, lights 30 to 40 change
-  twice. Light 30 goes from gold to red in round 15, and dark in round 64. A dwell of 22 hides that.
-- A light that still has a way to a source takes the stripe for its new distance, and not the blank.
-- A part that has a loop of an odd number of lights can count up by 1, and so pass through colors
-  that the rule skips. Its lights may then strobe until they go dark.
-- On any settled network, a dwell of `cap + 1` changes each light at most once, for cuts that are
-  made together. It does that by showing nothing new until the distance has healed.
+For any other shape, see "Stripes on other networks".
 
 ## Devices
-A `Device` is one node that runs by itself. Your program carries its bytes, and decides when it
-ticks. Here's the same coat, on a radio that loses every third packet.
+A `Device` is one node that runs by itself. A *tick* is one round of that node alone, and a
+*packet* is its message as bytes. Your program decides when it ticks, and carries its packets. A
+device holds each packet that it hears for a number of ticks, which is its *patience*. Here's the
+same coat, on a radio that loses every third packet.
 
 ```stet
 import bytes { Bytes }
@@ -268,7 +287,54 @@ only one NaN.) Numbers, text and collections of them need nothing. A type of you
 a packet could nest it without limit, so use a flat one such as a list of nodes. Code that's generic
 in a device's value asks for `Owned + Copy + Same + Bytes<Anywhere>`.
 
-### Limits
+## Limits
+### Large caps and spacings are slow
+Keep caps and spacings no larger than you need, since each of these can take that many rounds,
+however small the network is.
+
+- **Forgetting a lost source or leader takes time.** Nodes that lose their source count each other
+  up to the cap before they report none, and those that lose a leader count up to the spacing. A
+  wall of 100,000 takes 22 s to forget a source whose cap is 632, and with a cap that's meant as "no
+  limit", a cut never heals in practice.
+- **A large spacing can delay a new network's first leaders too.** A node that leads for a moment,
+  and then stops being a candidate, has to be forgotten like any lost leader. Take lights 0 to 9 in
+  a line, with 0 marked, and `leaders(outside(near(marked, 3)), spacing: 1000, seed: 3)`. They have
+  no leader after 500 rounds, and settle in 1,009. With a seed of 0, they settle in 6.
+
+### A report can cost far more than a round
+For each piece, a report visits every node within that piece's cap of a change, which may be the
+whole network. While a distance grows along a strip of 50,000, each report takes about 3 ms, or as
+long as 10,000 rounds. Use `is_field_settled` if that answers your question.
+
+### Your functions see numbers that are never shown
+Your functions run at every node that has the fields that they read, even where `choose` or
+`overlay` hides the result. They also run on the passing numbers of a healing distance, which go as
+high as its cap. So one that suits every real distance can still panic when a wire breaks. To keep a
+number from a function, mask it first. `shade(only_in(depth, near(sources, 5)), f)` gives `f`
+nothing above 5, and `shade(only_in(depth, outside(sources)), f)` never gives it 0.
+
+### Zones drift behind a landmark
+The bands of `zones` drift back toward the middle one behind a landmark. That suits the long way
+round a loop, but on a line with landmarks at 8 and 13, three zones read `1110000000112222211111`.
+To get `--------001122--------`, mask them with the route:
+`recipe.only_in(bands, recipe.between(starts, ends, slack: 0, cap: 30))`. On a wall, more slack
+keeps a wider strip, and 1 more node behind each landmark for every 2.
+
+### Stripes on other networks
+The rule for choosing a dwell promises nothing on a loop, a wall, a strip with two sources, or any
+other network but a strip with one. A light there may change more than once.
+
+- A part that's cut off at two different depths can pause in its count, and show a passing stripe.
+  Take lights 0 to 59 with a source at each end, a cap of 60, red and gold 3 wide, and the rule's
+  dwell of 5. If the links from 0 to 1 and from 40 to 41 are cut together, lights 30 to 40 change
+  twice. Light 30 goes from gold to red in round 15, and dark in round 64. A dwell of 22 hides that.
+- A light that still has a way to a source takes the stripe for its new distance, and not the blank.
+- A part that has a loop of an odd number of lights can count up by 1, and so pass through colors
+  that the rule skips. Its lights may then strobe until they go dark.
+- On any settled network, a dwell of `cap + 1` changes each light at most once, for cuts that are
+  made together. It does that by showing nothing new until the distance has healed.
+
+### Mistakes that a device can't detect
 - **Forgery isn't detected.** The checksum is a CRC-32, which anyone can make. It misses about one
   in 4 billion packets with several bytes garbled. A forger can make devices show anything, and pass
   any number or value to your functions. If that matters, sign the packets that you carry.
@@ -278,30 +344,27 @@ in a device's value asks for `Owned + Copy + Same + Bytes<Anywhere>`.
 - **Hearing has to go both ways.** A device counts any sender that it hears, and can't tell whether
   it's heard in turn. While a link stays one-way, news crosses it in just that direction, so the
   pattern may be one that no network has, such as two leaders side by side.
-- **The check of recipes goes by the names of functions.** It can't see your own values, their type,
-  the arguments that you fill in, which module a function is from, or which type a trait's function
-  or a generic function is used with. So keep those the same on all devices. Where two recipes
-  should refuse each other, as with `Collar.is_at` and `Hem.is_at`, give each a plain function with
-  a name of its own, as under "The pieces".
 
-## Good to know
-- **Keep caps and spacings no larger than you need.** Nodes that lose their source count each other
-  up to the cap before they report none, which takes that many rounds.
-- **The bands of `zones` drift back toward the middle one behind a landmark.** That suits the long
-  way round a loop, but on a line with landmarks at 8 and 13, three zones read
-  `1110000000112222211111`. To get `--------001122--------`, mask them with the route:
-  `recipe.only_in(bands, recipe.between(starts, ends, slack: 0, cap: 30))`. On a wall, more slack
-  keeps a wider strip, and 1 more node behind each landmark for every 2.
-- Your functions run at every node that has their operands, even where `choose` or `overlay` hides
-  the result, and on the passing numbers of a healing distance, which go as high as its cap. To keep
-  a number from a function, mask it first: `shade(only_in(depth, outside(sources)), f)`.
-- A value can be of any type that has `==`. Its floats are compared by their bits to see whether it
-  changed, so a NaN settles like any other, in a List, a Map or a Deque too. The next section has
-  the exceptions. Code that's generic in a network's value, or in a part of it, asks for
-  `Owned + Copy + Same`.
-- A round visits only the nodes that have news, or are waiting out a dwell. In bench/main.stet, a
-  wall of 10,000 tiles grows its pattern in about 0.2 s (200 rounds). One of 100,000 takes 2.5 s
-  (630 rounds), and 22 s to forget a lost source whose cap is 632.
+### Recipes that can't be told apart
+The check that refuses another recipe's fields and packets goes by the names of functions. It can't
+see any of these:
+
+- your own values, as in `solid` and `stripes`, or their type;
+- the arguments that you fill in, so `is_kind(_, :pin)` is the same to it as `is_kind(_, :hem)`;
+- which module a function is from;
+- which type a trait's function or a generic function is used with, since Stet gives them all one
+  name. `Collar.is_at` and `Hem.is_at` are the same to it if `is_at` is a trait's, and so are
+  `at<Collar>` and `at<Hem>`, or `Band<Collar>.has` and `Band<Hem>.has`.
+
+Recipes that differ only in those ways accept each other's fields and packets, with no warning. If
+you ask the hem's network about the collar's field, it answers for the hem. So keep those things the
+same on all devices. Where two recipes should refuse each other, give each a plain function with a
+name of its own, and use that in place of the other:
+
+```stet
+fn is_collar(id: Int) -> Bool { Collar.is_at(id) }
+fn is_hem(id: Int) -> Bool { Hem.is_at(id) }
+```
 
 ### Floats that can't be seen
 Two kinds of value hide their floats from the package, so they're compared by `==`. That's so at any
@@ -402,25 +465,26 @@ types of input and value, such as Int, and not with your own types or functions.
 - What all the other pieces settle to, and that damage leaves no trace in them. That includes
   `near`, `between` and `zones`, though they're built on distances. So if one of those pieces gives
   the sources or the candidates, it's only tested that they come to hold still.
-- That the whole network comes to rest, so that `settle` returns. Even for leaders, the proof says
+- That the whole network settles, so that `settle` returns. Even for leaders, the proof says
   who leads, and not that their messages stop changing.
 - That `settle` runs the same rounds as `step`, counts them truly, and doesn't give up before
   `max_rounds`. The numbers of rounds above, and dwells, are proved for calls of `step`.
 - That a report can be trusted: that a field which it calls settled, at one node or at all of them,
   doesn't change while the rest of the network is settling. Only the network's own `is_settled()` is
   proved to be right.
-- That news of any piece moves at most one hop in a round, and that skipping quiet nodes can't be
-  seen in any piece.
+- That news of any piece moves at most one hop in a round, and that skipping the nodes that have
+  nothing new to go on can't be seen in any piece.
 - How floats, records and variants are compared. So it's only tested that a change to one of your
   values is always shown, and that one with a NaN comes to rest, apart from the floats that can't be
   seen.
-- That a field is accepted just by the recipes that it belongs to, within the limits under "The
-  pieces". Their calls are compared by a SHA-256 hash.
+- That a field is accepted just by the recipes that it belongs to, within the limits under
+  "Recipes that can't be told apart". Their calls are compared by a SHA-256 hash.
 - That a dwell changes no field or packet, and nothing in a report but what it says of the look.
 - The rule for choosing a dwell, on strips with one source and random colors, widths, caps and cuts.
   The dwell of `cap + 1` is tested on random networks. The advice for devices at different paces is
   only an estimate.
-- That a packet is read as it was written, with your values exact, and how large it is.
+- That a packet is read as it was written, with your values exact, and how large it is. That its
+  bytes stay the same from one version to the next is tested on three sample packets.
 - That devices in step match a network, in every field and in what they show, and that some tick
   reports a change just when the network's round makes one.
 - That devices come to rest on a network's pattern, though packets are lost, late, repeated or
