@@ -6,14 +6,14 @@ part proofs/distances, proofs/leaders
 
 import ./contest { Contest, more_hops_reach_too, rank_tells_who, winners_are_well_spaced }
 import ./dwell {
-  Dwell, Wait, is_next_wait, due, has_had, needs_no_wait, next_wait, shown_cell, value_in,
+  Dwell, Wait, due, has_had, is_next_wait, needs_no_wait, next_wait, shown_cell, value_in,
 }
 import ./election { beats, covers, is_one_further }
 import ./graph { Graph, NodeError, NodeId }
 import ./message { Cell, Message, Rival, repeats }
 import ./node {
-  Election, Piece, Slot, Spread, obeys_distance, obeys_leaders, has_reading, hops_in, number_in,
-  obeys, rivals_in, update,
+  Election, Piece, Slot, Spread, has_reading, hops_in, number_in, obeys, obeys_distance,
+  obeys_leaders, rivals_in, update,
 }
 import ./progress { Progress, field_has_no_news }
 import ./recipe { Field, Number, Paint, Recipe, Region }

@@ -61,6 +61,7 @@ fn Network.next_message(self, id: NodeId) -> Message<Value> {
   update(@recipe.pieces, id, @nodes[id].input, heard)
 }
 
+// The second half of a round, which `settle` runs only once it has seen that there's work to do.
 fn Network.finish_round(edit self, take changes: List<Change<Value>>) {
   proved require @are_next_changes(changes)
   claim if (old changes).is_empty() { identical(@nodes, old @nodes) and @awake.is_empty() }
